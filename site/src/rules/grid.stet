@@ -21,6 +21,29 @@ pub fn is_on_hem(cell: Cell) -> Bool {
   column == 0 or column == columns - 1 or row == 0 or row == rows - 1
 }
 
+pub data Neighbors { left: Cell, right: Cell, back: Cell, front: Cell }
+
+// A cell on the hem stands in for the neighbor that it lacks.
+pub fn neighbors_of(cell: Cell) -> Neighbors {
+  column = column_of(cell)
+  Neighbors {
+    left: if column > 0 { cell - 1 } else { cell },
+    right: if column < columns - 1 { cell + 1 } else { cell },
+    back: if cell >= columns { cell - columns } else { cell },
+    front: if cell < cell_count - columns { cell + columns } else { cell },
+  }
+}
+
+// How steeply `heights` rises at a cell, toward the right and toward the front.
+pub fn slope_at(heights: [F64], cell: Cell) -> (F64, F64) {
+  near = neighbors_of(cell)
+  run = 2.0 * cell_size
+  (
+    (heights[near.right] - heights[near.left]) / run,
+    (heights[near.front] - heights[near.back]) / run,
+  )
+}
+
 // A place on the awning, or on the ground below it. Over the cloth, `across` goes from 0 at the
 // left to 1 at the right, and `out` goes from 0 at the back to 1 at the front.
 pub data Place { across: F64, out: F64 }

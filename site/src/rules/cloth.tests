@@ -1,0 +1,47 @@
+const middle = cell_at(24, 14)
+const dry: List<Milliliters> = List.filled(cell_count, 0)
+
+fn settled(take ropes: Ropes, water: [Milliliters], take broom: Broom) -> Cloth {
+  var cloth = Cloth(ropes)
+  for _ in 0..200 {
+    ropes.tick()
+    broom.tick()
+    cloth.tick(ropes, water, [0.0; columns], broom)
+  }
+
+  cloth
+}
+
+test "letting out a rope lowers and slackens its own corner, and no other" {
+  loosened = each(Corner.back_left, Corner.front_left, Corner.front_right, Corner.back_right)
+  var ropes = Ropes(100)
+  ropes.set(loosened, 0)
+  (before, after) = (Cloth(Ropes(100)), settled(ropes, dry, Broom()))
+  for corner in Corner.all {
+    cell = corner.place.nearest_cell()
+    (fall, tension) = if corner == loosened { (0.3, 0) } else { (0.0, 100) }
+    expect (before.heights[cell] - after.heights[cell]).is_near(fall, 0.001)
+    expect after.tension_at(cell) == tension
+  }
+}
+
+test "water deepens its own hollow, and draws down the dry cloth beside it" {
+  water: List<Milliliters> = List.filled_by(cell_count, cell => {
+    if place_of(cell).meters_to(place_of(middle)) < 0.25 { 200 } else { 0 }
+  })
+
+  offsets = settled(Ropes(), water, Broom()).offsets
+  expect offsets[middle] < -0.03
+  expect offsets[middle] < offsets[middle + 6] < -0.01
+  expect offsets[middle + 22] > -0.002
+}
+
+test "the broom lifts the cloth and tightens it, but only while it's pushed" {
+  var broom = Broom()
+  broom.aim_at(place_of(middle))
+  resting = settled(Ropes(), dry, broom)
+  broom.is_pushed = true
+  lifted = settled(Ropes(), dry, broom)
+  expect resting.offsets[middle] == 0.0 and lifted.offsets[middle].is_near(0.2, 0.001)
+  expect resting.tension_at(middle + 3) < 50 and lifted.tension_at(middle + 3) > 80
+}
