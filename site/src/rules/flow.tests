@@ -45,7 +45,8 @@ fn left_beside(neighbor: Milliliters) -> Int {
   water_near(water, small, 0.25)
 }
 
-test "a large puddle steals from a small one beside it" {
-  (alone, robbed) = (left_beside(0), left_beside(700))
+test "a puddle steals from a small one beside it, and a larger puddle steals more" {
+  (alone, nibbled, robbed) = (left_beside(0), left_beside(300), left_beside(1_000))
   expect alone > 1_000 and robbed < alone / 2
+  expect robbed < nibbled < alone * 3 / 4
 }

@@ -18,7 +18,7 @@ pub const bagginess: List<F64> = List.filled_by(cell_count, cell => bagginess_at
 
 fn bagginess_at(place: Place) -> F64 {
   (across, out) = ((place.across * pi).sin(), (place.out * pi).sin())
-  belly = 0.2 * across + 0.3 * out
+  belly = 0.24 * across + 0.25 * out
   belly + pockets.sum(pocket => pocket.depth_at(place)) + creases_at(place) * across
 }
 

@@ -1,0 +1,107 @@
+// The whole world of the page, which moves on a tick at a time.
+import random { Rng }
+import ./broom { Broom }
+import ./buckets { Bucket, Lineup, Note }
+import ./cloth { Cloth }
+import ./flow { Flow }
+import ./grid { Cell, cell_count }
+import ./ropes { Ropes }
+import ./tone { Tone, tone_for }
+import ./water { Milliliters, Water }
+import ./weather { Drop, Weather }
+
+// Water clings to the hem until a cell has this much.
+const least_drip = 9
+
+// The time that a drip takes to fall.
+pub const falling_ticks = 30
+
+// A raindrop that has struck the awning.
+pub data Impact { drop: Drop, tone: Tone }
+
+// A drip that has come down from the hem. With no bucket, it's on the ground.
+pub data Landing { cell: Cell, amount: Milliliters, bucket: Bucket? }
+
+// What there was to hear in one tick.
+pub data Happenings { impacts: List<Impact>, landings: List<Landing> }
+
+pub type Shelter {
+  pub weather: Weather = Weather {},
+  pub ropes: Ropes = Ropes(),
+  pub broom: Broom = Broom(),
+  pub lineup: Lineup = Lineup(),
+  pub readonly water: Water = Water(),
+  pub readonly cloth: Cloth = Cloth(Ropes()),
+  pub readonly ticks: Int = 0,
+  flow: Flow = Flow(),
+  rng: Rng,
+}
+
+pub fn Shelter.new(seed: Int) -> Shelter { Shelter { rng: random.new(seed) } }
+
+pub fn Shelter.tick(edit self) -> Happenings {
+  // The drops that are heard are exactly the drops that are counted.
+  claim @water.fallen == old @water.fallen + result.impacts.sum(impact => impact.drop.amount)
+
+  @ticks += 1
+  @ropes.tick()
+  @broom.tick()
+  @cloth.tick(@ropes, @water.cells, @weather.billows(@ticks), @broom)
+  @flow.tick(edit @water, @cloth.heights)
+  @shed_drips()
+  landings = @land_drips()
+  impacts = @catch_rain()
+  Happenings { impacts, landings }
+}
+
+fn Shelter.catch_rain(edit self) -> List<Impact> {
+  claim @water.fallen == old @water.fallen + result.sum(impact => impact.drop.amount)
+
+  drops = @weather.drops(@ticks, edit @rng)
+  var impacts = List<Impact>()
+  for drop in drops { impacts.push(@strike(drop)) }
+
+  impacts
+}
+
+fn Shelter.strike(edit self, drop: Drop) -> Impact {
+  // A drop sounds of the cloth and the water that it meets, and is added to that same cell.
+  claim result.drop == drop
+  claim result.tone == tone_for((old @cloth).tension_at(drop.cell), old @water.cells[drop.cell])
+  claim @water.cells[drop.cell] == old @water.cells[drop.cell] + drop.amount
+  claim @water.fallen == old @water.fallen + drop.amount
+
+  impact = Impact { drop, tone: @tone_at(drop.cell) }
+  @water.rain_on(drop.cell, drop.amount)
+  impact
+}
+
+pub fn Shelter.tone_at(self, cell: Cell) -> Tone {
+  tone_for(@cloth.tension_at(cell), @water.cells[cell])
+}
+
+fn Shelter.shed_drips(edit self) {
+  claim @water.fallen == old @water.fallen
+
+  for cell in 0..cell_count {
+    if @water.cells[cell] >= least_drip and grid.is_on_hem(cell) { @water.drip_from(cell, @ticks) }
+  }
+}
+
+// A drip goes into whichever bucket is below it when it lands, so one can be caught in mid-air.
+fn Shelter.land_drips(edit self) -> List<Landing> {
+  claim @water.fallen == old @water.fallen
+
+  var landings = List<Landing>()
+  while @water.drips.first() is some(drip) and @ticks - drip.left_at_tick >= falling_ticks {
+    bucket = @lineup.bucket_below(drip.cell)
+    landings.push(Landing { cell: drip.cell, amount: drip.amount, bucket })
+    @water.land_drip(bucket)
+  }
+
+  landings
+}
+
+pub fn Shelter.tip_out(edit self, bucket: Bucket) { @water.tip_out(bucket) }
+
+pub fn Shelter.note_of(self, bucket: Bucket) -> Note { bucket.note(@water.held_by(bucket)) }

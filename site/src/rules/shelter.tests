@@ -1,0 +1,119 @@
+import ./grid { cell_at }
+import ./ropes { Corner, Percent }
+import ./tone { Timbre }
+
+fn Shelter.run(edit self, seconds: Int) -> Happenings {
+  var all = Happenings { impacts: [], landings: [] }
+  for _ in 0..seconds * 60 {
+    happenings = @tick()
+    all.impacts.extend(happenings.impacts)
+    all.landings.extend(happenings.landings)
+  }
+
+  all
+}
+
+fn calm() -> Shelter {
+  Shelter { ..Shelter(1), weather: Weather { rain: 0, wind: 0 } }
+}
+
+const pocket = cell_at(24, 9)
+
+fn with_puddle() -> Shelter {
+  var shelter = calm()
+  for _ in 0..100 {
+    shelter.water.rain_on(pocket, 20)
+    _ = shelter.tick()
+  }
+
+  shelter
+}
+
+fn percent_that_are(timbre: Timbre, happenings: Happenings) -> Int {
+  100 * happenings.impacts.count(it => it.tone.timbre == timbre) / happenings.impacts.size
+}
+
+test "tight ropes drum brightly, and slack ones dully" {
+  (tightness, timbre) = each((100, Timbre.bright), (10, Timbre.dull))
+  var shelter = Shelter { ..Shelter(1), ropes: Ropes(tightness) }
+  expect percent_that_are(timbre, shelter.run(2)) > 90
+}
+
+test "the drumming softens as puddles gather" {
+  var shelter = Shelter { ..Shelter(1), weather: Weather { rain: 70 } }
+  expect percent_that_are(:soft, shelter.run(1)) < 3
+  _ = shelter.run(12)
+  expect percent_that_are(:soft, shelter.run(3)) > 7
+}
+
+test "a puddle stays in its pocket until the broom pushes it out" {
+  var shelter = with_puddle()
+  _ = shelter.run(3)
+  expect shelter.tone_at(pocket).timbre == :soft
+  shelter.broom.aim_at(grid.place_of(pocket))
+  shelter.broom.is_pushed = true
+  _ = shelter.run(2)
+  expect shelter.tone_at(pocket).timbre == :bright
+}
+
+test "water pours off toward the corner that's let down" {
+  low = each(Corner.front_left, Corner.front_right)
+  var shelter = with_puddle()
+  for corner in Corner.all {
+    shelter.ropes.set(corner, if corner == low { 30 } else { 100 })
+  }
+
+  landings = shelter.run(10).landings
+  expect landings.all(it => grid.place_of(it.cell).meters_to(low.place) < 1.4)
+
+  // What doesn't pour off is left as a film on the cloth that it crossed.
+  expect landings.sum(it => it.amount) > 1_000 and shelter.water.cells.all(depth => depth < 12)
+}
+
+test "a drip takes half a second to reach what's below it" {
+  var shelter = calm()
+  shelter.water.rain_on(cell_at(10, 28), 500)
+  shelter.water.rain_on(cell_at(0, 14), 70)
+  shelter.shed_drips()
+  for _ in 0..29 { _ = shelter.tick() }
+  expect shelter.water.tally().on_awning == 570
+  expect shelter.tick().landings.map(it => it.bucket) == [none, :red]
+  expect (shelter.water.held_by(:red), shelter.water.on_ground) == (500, 70)
+}
+
+type Meddling = haul(Corner, Percent) | poke(Cell) | lower | tip(Bucket) | change(Weather)
+
+fn Shelter.meddle(edit self, meddling: Meddling) {
+  match meddling {
+    :haul(corner, tightness) => @ropes.set(corner, tightness)
+    :poke(cell) => {
+      @broom.aim_at(grid.place_of(cell))
+      @broom.is_pushed = true
+    }
+    :lower => @broom.is_pushed = false
+    :tip(bucket) => @tip_out(bucket)
+    :change(weather) => @weather = weather
+  }
+}
+
+test "no meddling sends the cloth flying, or leaves a drip in the air" (meddlings: [Meddling; 6]) {
+  var shelter = Shelter(1)
+  shelter.water.rain_on(pocket, 3_000)
+  for meddling in meddlings {
+    shelter.meddle(meddling)
+    for _ in 0..6 { _ = shelter.tick() }
+  }
+
+  expect shelter.cloth.offsets.all(offset => offset.abs() < 0.5)
+  expect shelter.water.drips.all(drip => shelter.ticks - drip.left_at_tick < 30)
+}
+
+test "a long storm on slack ropes finds its own way off the awning" {
+  set_time_limit(120s)
+  storm = Weather { rain: 100, wind: each(0, 100) }
+  var shelter = Shelter { ..Shelter(1), ropes: Ropes(0), weather: storm }
+  _ = shelter.run(120)
+  tally = shelter.water.tally()
+  expect tally.on_awning < tally.fallen / 2
+  expect shelter.cloth.offsets.all(offset => offset.abs() < 0.45)
+}
