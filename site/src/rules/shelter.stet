@@ -8,6 +8,7 @@ import ./grid { Cell, cell_count }
 import ./ropes { Ropes }
 import ./tone { Tone, tone_for }
 import ./water { Milliliters, Water }
+import ./wear { bagginess }
 import ./weather { Drop, Weather }
 
 // Water clings to the hem until a cell has this much.
@@ -38,6 +39,18 @@ pub type Shelter {
 }
 
 pub fn Shelter.new(seed: Int) -> Shelter { Shelter { rng: random.new(seed) } }
+
+// A cloudburst has just passed, so that the page opens with puddles to play with.
+pub fn Shelter.after_rain(seed: Int) -> Shelter {
+  var shelter = Shelter(seed)
+  for cell in 0..cell_count {
+    shelter.water.rain_on(cell, (380.0 * (bagginess[cell] - 0.6)).to_int_clamped(0, 80))
+  }
+
+  for _ in 0..30 { _ = shelter.tick() }
+
+  shelter
+}
 
 pub fn Shelter.tick(edit self) -> Happenings {
   // The drops that are heard are exactly the drops that are counted.

@@ -1,0 +1,2 @@
+.scene { position: relative; overflow: hidden; user-select: none; -webkit-user-select: none }
+canvas { position: absolute; inset: 0; width: 100%; height: 100% }

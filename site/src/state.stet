@@ -1,0 +1,23 @@
+// The page's state, and all that can be done to it.
+import ./picture/traces { Traces }
+import ./rules/flow { ticks_per_second }
+import ./rules/shelter { Shelter }
+
+pub var shelter = Shelter.after_rain(Random.below(1_000_000))
+pub var traces = Traces()
+
+// The part of a tick that was left over from the last advance.
+var spare_ticks = 0.0
+
+// A longer gap than this is skipped, so that the page never has to race to catch up.
+const longest_gap_ms = 250.0
+
+pub fn advance(elapsed_ms: F64) {
+  @spare_ticks += elapsed_ms.clamp(0.0, longest_gap_ms) * F64(ticks_per_second) / 1000.0
+  ticks = @spare_ticks.round().to_int_clamped(0, ticks_per_second)
+  @spare_ticks -= F64(ticks)
+  for _ in 0..ticks {
+    _ = @shelter.tick()
+    @traces.tick(@shelter)
+  }
+}
