@@ -3,6 +3,8 @@ import browser
 import ./picture/awning { WashSheet }
 import ./picture/pen { Pen }
 import ./picture/stage { Stage }
+import ./picture/rain
+import ./picture/street
 import ./state
 
 // Sizes a canvas to the stage, which also wipes it, and gives a pen that draws in CSS pixels.
@@ -35,13 +37,28 @@ fn animate(canvas: HTMLCanvasElement) {
       pen = fit(canvas, stage)
     }
 
-    pen.clear_rect(0, 0, stage.width, stage.height)
-    awning.paint(pen, stage, state.shelter.cloth, state.traces.depths, sheet)
+    paint(pen, stage, sheet)
   }
+}
+
+fn paint(pen: Pen, stage: Stage, sheet: WashSheet) {
+  pen.clear_rect(0, 0, stage.width, stage.height)
+  if not Window.matches_media("(prefers-reduced-motion: reduce)") {
+    rain.paint_street_rain(pen, stage, state.shelter)
+  }
+
+  rain.paint_drips(pen, stage, state.shelter)
+  awning.paint(pen, stage, state.shelter.cloth, state.traces.depths, sheet)
+  rain.paint_marks(pen, stage, state.shelter.cloth, state.traces)
+}
+
+fn keep_street_painted(canvas: HTMLCanvasElement) {
+  ResizeObserver(_ => street.paint(fit(canvas, measure(canvas)), measure(canvas))).observe(canvas)
 }
 
 pub view Scene() {
   <div class="scene">
+    <canvas id="street" aria-hidden="true" on.mount={keep_street_painted(element)}></canvas>
     <canvas
       id="picture"
       role="img"

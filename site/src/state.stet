@@ -17,7 +17,7 @@ pub fn advance(elapsed_ms: F64) {
   ticks = @spare_ticks.round().to_int_clamped(0, ticks_per_second)
   @spare_ticks -= F64(ticks)
   for _ in 0..ticks {
-    _ = @shelter.tick()
-    @traces.tick(@shelter)
+    happenings = @shelter.tick()
+    @traces.tick(@shelter, happenings)
   }
 }

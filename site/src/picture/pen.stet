@@ -33,3 +33,17 @@ pub fn fill_oval(pen: Pen, middle: Point, radius: F64, flatness: F64, color: Str
   pen.fill_style = color
   pen.fill()
 }
+
+// A pool of light that fades to nothing at its edge. `rgb` is three numbers, as in "255 200 120".
+pub fn glow(pen: Pen, middle: Point, radius: F64, flatness: F64, rgb: Str, opacity: F64) {
+  light = pen.create_radial_gradient(0, 0, 0, 0, 0, radius)
+  light.add_color_stop(0, "rgb({rgb} / {opacity})")
+  light.add_color_stop(0.35, "rgb({rgb} / {0.4 * opacity})")
+  light.add_color_stop(1, "rgb({rgb} / 0)")
+  pen.save()
+  pen.translate(middle.x, middle.y)
+  pen.scale(1, flatness)
+  pen.fill_style = light
+  pen.fill_rect(-radius, -radius, 2.0 * radius, 2.0 * radius)
+  pen.restore()
+}

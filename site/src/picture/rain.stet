@@ -1,0 +1,93 @@
+// Paints the rain in the street, the marks of the drops on the cloth, and the water that pours off.
+import browser
+import ../rules/cloth { Cloth }
+import ../rules/grid { place_of }
+import ../rules/numbers { mix }
+import ../rules/shelter { Impact, Shelter, falling_ticks }
+import ../rules/water { Drip }
+import ./pen { Pen, fill_oval, stroke_line, trace_oval, trace_points }
+import ./stage { Point, Stage, scale_at }
+import ./street
+import ./traces { Traces }
+
+// A number from 0 to 1 that looks random, and is always the same for one seed.
+pub fn scatter(seed: F64) -> F64 {
+  ((seed.floor_mod(997.0) * 12.9898).sin() * 43758.5453).floor_mod(1.0)
+}
+
+// This rain misses the awning. It's scenery, and isn't in the ledger.
+pub fn paint_street_rain(pen: Pen, stage: Stage, shelter: Shelter) {
+  lean = 0.02 + 0.3 * shelter.weather.gust(shelter.ticks)
+  pen.stroke_style = "rgb(196 220 242 / 0.26)"
+  pen.line_width = 1.0
+  for streak in 0..5 * shelter.weather.rain {
+    nearness = scatter(F64(streak) + 0.3)
+    falls = F64(shelter.ticks) * mix(0.018, 0.032, nearness) + scatter(F64(streak))
+    foot = stage.at(scatter(F64(streak) + 0.37 * falls.floor()), street.far_curb + 0.13 * nearness)
+    progress = (falls - falls.floor()) / 0.75
+    if progress < 1.0 {
+      upward = Point { x: -lean, y: -1.0 }
+      tip = foot + upward * (foot.y * (1.0 - progress))
+      trace_points(pen, [tip, tip + upward * (mix(14.0, 38.0, nearness) * stage.unit())])
+    } else {
+      trace_oval(pen, foot, (progress - 1.0) * mix(16.0, 40.0, nearness) * stage.unit(), 0.22)
+    }
+
+    pen.stroke()
+  }
+}
+
+pub fn paint_marks(pen: Pen, stage: Stage, cloth: Cloth, traces: Traces) {
+  for i, happenings in traces.recent {
+    for impact in happenings.impacts { paint_mark(pen, stage, cloth, impact, traces.age_of(i)) }
+  }
+
+  pen.global_alpha = 1.0
+}
+
+// A drop looks the way it sounds: a spark on taut cloth, a blot on slack, and rings on water.
+fn paint_mark(pen: Pen, stage: Stage, cloth: Cloth, impact: Impact, age: F64) {
+  middle = stage.on_cloth(cloth, impact.drop.cell)
+  size = stage.unit() * scale_at(place_of(impact.drop.cell)) * F64(impact.drop.amount).sqrt()
+  match impact.tone.timbre {
+    :bright => {
+      pen.global_alpha = (1.0 - age).powi(2)
+      fill_oval(pen, middle, 1.3 * size, 0.8, "#ffffff")
+      for ray in 0..6 {
+        direction = Point { x: (F64(ray) * 1.047).cos(), y: 0.7 * (F64(ray) * 1.047).sin() } * size
+        start = middle + direction * mix(2.0, 5.0, age.sqrt())
+        stroke_line(pen, [start, start + direction * 1.4], "#ffffff", 0.5 * size)
+      }
+    }
+    :dull => {
+      pen.global_alpha = 0.6 * (1.0 - age)
+      fill_oval(pen, middle, size * mix(2.0, 4.2, age.sqrt()), 0.65, "#5a2c14")
+    }
+    :soft => {
+      pen.global_alpha = 0.85 * (1.0 - age)
+      pen.stroke_style = "#dff6ff"
+      pen.line_width = 1.3 * stage.unit()
+      for reach in [9.0, 5.0] {
+        trace_oval(pen, middle, size * reach * age.sqrt(), 0.55)
+        pen.stroke()
+      }
+    }
+  }
+}
+
+pub fn paint_drips(pen: Pen, stage: Stage, shelter: Shelter) {
+  for drip in shelter.water.drips {
+    age = F64(shelter.ticks - drip.left_at_tick) / F64(falling_ticks)
+    streak = [drip_point(stage, shelter, drip, age), drip_point(stage, shelter, drip, age + 0.04)]
+    width = stage.unit() * min(0.65 * F64(drip.amount).sqrt(), 9.0)
+    stroke_line(pen, streak, "rgb(186 226 250 / 0.7)", width)
+  }
+}
+
+// Where a drip is when it has fallen for this share of its time.
+fn drip_point(stage: Stage, shelter: Shelter, drip: Drip, age: F64) -> Point {
+  top = stage.on_cloth(shelter.cloth, drip.cell)
+  bottom = stage.on_ground(place_of(drip.cell))
+  waver = (F64(drip.left_at_tick) * 0.3 + F64(drip.cell) * 2.1).sin() * 0.004 * stage.width
+  Point { x: mix(top.x, bottom.x + waver, age), y: mix(top.y, bottom.y, min(age * age, 0.98)) }
+}
