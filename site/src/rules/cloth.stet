@@ -16,7 +16,7 @@ const pitch = 0.1
 // A corner sinks this far when its rope is let right out.
 const rope_travel = 0.3
 
-const water_weight = 0.032
+const water_weight = 0.035
 const fold_weight = 0.009
 const momentum_kept = 0.955
 

@@ -41,7 +41,7 @@ pub fn Flow.tick(edit self, edit water: Water, heights: [F64]) {
 
 // Returns how much crosses in this tick, which is negative if it goes from `to` to `from`.
 fn Current.tick(edit self, depths: [Milliliters], heights: [F64], from: Cell, to: Cell) -> Int {
-  fall = heights[from] - heights[to] + F64(depths[from] - depths[to]) * meters_per_milliliter
+  fall = heights[from] - heights[to] + pressure(depths[from]) - pressure(depths[to])
   upstream = F64(if @speed + gravity * fall > 0.0 { depths[from] } else { depths[to] })
   kept = slipperiness(upstream)
   @speed = ((@speed + gravity * fall) * kept).clamp(-top_speed, top_speed)
@@ -51,7 +51,13 @@ fn Current.tick(edit self, depths: [Milliliters], heights: [F64], from: Cell, to
   whole.to_int() else panic("a current is limited by its top speed")
 }
 
-// The weave holds back a thin film, so water gathers into beads and rivulets before it runs.
+// In meters of water. A film clings to itself, so it's drawn toward wetter cloth and not away from
+// it. That's why it runs in rivulets, where it would otherwise spread as a sheet.
+fn pressure(depth: Milliliters) -> F64 {
+  (F64(depth) - 1.7 * F64(min(depth, 20))) * meters_per_milliliter
+}
+
+// The weave holds back a thin film, so water has to gather before it runs.
 fn slipperiness(depth: F64) -> F64 { 0.985 * depth * depth / (depth * depth + 6.0) }
 
 fn carry(edit water: Water, from: Cell, to: Cell, amount: Int) {

@@ -28,5 +28,5 @@ fn Pocket.depth_at(self, place: Place) -> F64 {
 
 fn creases_at(place: Place) -> F64 {
   wiggle = 1.5 * (place.out * 11.0 + place.across * 7.0).sin()
-  0.03 * (place.across * 46.0 + wiggle).sin()
+  0.04 * (place.across * 46.0 + wiggle).sin()
 }
