@@ -6,3 +6,7 @@
 
 body { background: #0c131d }
 main { display: grid; grid-template: minmax(22rem, 1fr) auto / minmax(0, 1fr); min-height: 100dvh }
+
+.tone-bright { color: #ffe3a1 }
+.tone-dull { color: #d99a6c }
+.tone-soft { color: #86cdf2 }

@@ -3,6 +3,8 @@ import browser
 import ./picture/awning { WashSheet }
 import ./picture/pen { Pen }
 import ./picture/stage { Stage }
+import ./picture/props
+import ./broom_control { BroomCaption, BroomControl }
 import ./picture/rain
 import ./picture/street
 import ./state
@@ -50,6 +52,7 @@ fn paint(pen: Pen, stage: Stage, sheet: WashSheet) {
   rain.paint_drips(pen, stage, state.shelter)
   awning.paint(pen, stage, state.shelter.cloth, state.traces.depths, sheet)
   rain.paint_marks(pen, stage, state.shelter.cloth, state.traces)
+  props.paint_broom(pen, stage, state.shelter)
 }
 
 fn keep_street_painted(canvas: HTMLCanvasElement) {
@@ -65,5 +68,7 @@ pub view Scene() {
       aria-label="A striped awning in the rain, seen from below"
       on.mount={await animate(element)}
     ></canvas>
+    <BroomControl/>
+    <BroomCaption/>
   </div>
 }

@@ -1,10 +1,12 @@
 // The page's state, and all that can be done to it.
 import ./picture/traces { Traces }
 import ./rules/flow { ticks_per_second }
+import ./rules/grid { Place }
 import ./rules/shelter { Shelter }
 
 pub var shelter = Shelter.after_rain(Random.below(1_000_000))
 pub var traces = Traces()
+pub var has_poked = false
 
 // The part of a tick that was left over from the last advance.
 var spare_ticks = 0.0
@@ -21,3 +23,12 @@ pub fn advance(elapsed_ms: F64) {
     @traces.tick(@shelter, happenings)
   }
 }
+
+pub fn aim_broom(place: Place) { @shelter.broom.aim_at(place) }
+
+pub fn push_broom() {
+  @shelter.broom.push()
+  @has_poked = true
+}
+
+pub fn let_broom_down() { @shelter.broom.let_down() }

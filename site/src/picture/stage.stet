@@ -47,6 +47,19 @@ pub fn Stage.on_cloth(self, cloth: Cloth, cell: Cell) -> Point {
   @overhead(place_of(cell), cloth.heights[cell])
 }
 
+// The cell that's under a pointer. Any lift from the broom is left out, or the cloth would slide
+// away from the pointer as soon as it was pushed.
+pub fn Stage.cell_near(self, cloth: Cloth, point: Point) -> Cell {
+  var nearest: Cell = 0, least = F64.infinity()
+  for cell in 0..cell_count {
+    height = cloth.heights[cell] - max(cloth.offsets[cell], 0.0)
+    distance = @overhead(place_of(cell), height).distance_to(point)
+    if distance < least { (nearest, least) = (cell, distance) }
+  }
+
+  nearest
+}
+
 test "the awning is overhead, and narrows toward the street" {
   stage = Stage { width: 1000.0, height: 1000.0 }
   back = stage.overhead(Place { across: 0.0, out: 0.0 }, 0.0)

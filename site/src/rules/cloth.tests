@@ -40,7 +40,7 @@ test "the broom lifts the cloth and tightens it, but only while it's pushed" {
   var broom = Broom()
   broom.aim_at(place_of(middle))
   resting = settled(Ropes(), dry, broom)
-  broom.is_pushed = true
+  broom.push()
   lifted = settled(Ropes(), dry, broom)
   expect resting.offsets[middle] == 0.0 and lifted.offsets[middle].is_near(0.2, 0.001)
   expect resting.tension_at(middle + 3) < 50 and lifted.tension_at(middle + 3) > 80

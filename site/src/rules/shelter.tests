@@ -51,7 +51,7 @@ test "a puddle stays in its pocket until the broom pushes it out" {
   _ = shelter.run(3)
   expect shelter.tone_at(pocket).timbre == :soft
   shelter.broom.aim_at(grid.place_of(pocket))
-  shelter.broom.is_pushed = true
+  shelter.broom.push()
   _ = shelter.run(2)
   expect shelter.tone_at(pocket).timbre == :bright
 }
@@ -88,9 +88,9 @@ fn Shelter.meddle(edit self, meddling: Meddling) {
     :haul(corner, tightness) => @ropes.set(corner, tightness)
     :poke(cell) => {
       @broom.aim_at(grid.place_of(cell))
-      @broom.is_pushed = true
+      @broom.push()
     }
-    :lower => @broom.is_pushed = false
+    :lower => @broom.let_down()
     :tip(bucket) => @tip_out(bucket)
     :change(weather) => @weather = weather
   }

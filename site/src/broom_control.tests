@@ -1,0 +1,80 @@
+import test_tabs { BrowserTab, css, open_tab, wait }
+
+with test_tabs
+
+fn open() -> BrowserTab {
+  tab = open_tab("/")
+  tab.set_frame_rate(5)
+  tab
+}
+
+// Where the puddle at the back left is drawn.
+fn puddle(tab: BrowserTab) -> (F64, F64) {
+  box = tab.bounding_box("Broom")
+  (0.255 * box.width, 0.28 * box.height)
+}
+
+fn caption(tab: BrowserTab) -> Text { tab.texts(css(".caption"))[0] }
+
+// In that pocket the ropes give 35% of tension, and a lift of 0.2 m adds 50%.
+const pushed_up = "At the broom: 85% taut, 0 mm deep, bright"
+
+test "pressing under a puddle drives it off, and letting go lowers the cloth" {
+  tab = open()
+  expect caption(tab) == "Press and drag on the cloth to push it up"
+  (x, y) = puddle(tab)
+  tab.point_at("Broom", x, y)
+  tab.pointer_down()
+  expect caption(tab).ends_with("soft")
+  wait(2s)
+  expect caption(tab) == pushed_up
+  tab.pointer_up()
+  wait(3s)
+  expect not caption(tab).ends_with("bright")
+}
+
+test "a touch that's interrupted lets the broom down" {
+  tab = open()
+  (x, y) = puddle(tab)
+  tab.finger_down("Broom", x, y)
+  wait(2s)
+  expect caption(tab) == pushed_up
+  tab.cancel_touch()
+  wait(3s)
+  expect not caption(tab).ends_with("bright")
+}
+
+test "a second finger neither moves the broom nor lets it down" {
+  tab = open()
+  (x, y) = puddle(tab)
+  tab.finger_down("Broom", x, y)
+  tab.finger_down("Broom", 1100.0, 60.0, finger: 2)
+  tab.finger_up(finger: 2)
+  wait(2s)
+  expect caption(tab) == pushed_up
+  tab.finger_up()
+  wait(3s)
+  expect not caption(tab).ends_with("bright")
+}
+
+test "pressing on the street doesn't poke the awning" {
+  tab = open()
+  tab.point_at("Broom", 640.0, 0.72 * tab.bounding_box("Broom").height)
+  tab.pointer_down()
+  expect caption(tab) == "Press and drag on the cloth to push it up"
+}
+
+test "the keys work the broom, and leaving with Space held lets it down" {
+  set_time_limit(120s)
+  tab = open()
+  tab.focus("Broom")
+  for _ in 0..26 { tab.press("left") }
+  for _ in 0..2 { tab.press("down") }
+  tab.key_down("space")
+  expect caption(tab).ends_with("soft")
+  wait(2s)
+  expect caption(tab) == pushed_up
+  tab.press("tab")
+  wait(3s)
+  expect not caption(tab).ends_with("bright")
+}
