@@ -7,6 +7,8 @@ import ./picture/props
 import ./broom_control { BroomCaption, BroomControl }
 import ./picture/rain
 import ./picture/street
+import ./rope_control { RopeControl }
+import ./rules/ropes { Corner }
 import ./state
 
 // Sizes a canvas to the stage, which also wipes it, and gives a pen that draws in CSS pixels.
@@ -52,6 +54,7 @@ fn paint(pen: Pen, stage: Stage, sheet: WashSheet) {
   rain.paint_drips(pen, stage, state.shelter)
   awning.paint(pen, stage, state.shelter.cloth, state.traces.depths, sheet)
   rain.paint_marks(pen, stage, state.shelter.cloth, state.traces)
+  for corner in Corner.all { props.paint_rigging(pen, stage, state.shelter, corner) }
   props.paint_broom(pen, stage, state.shelter)
 }
 
@@ -70,5 +73,6 @@ pub view Scene() {
     ></canvas>
     <BroomControl/>
     <BroomCaption/>
+    for corner in Corner.all { <RopeControl corner={corner}/> }
   </div>
 }

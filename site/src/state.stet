@@ -2,6 +2,7 @@
 import ./picture/traces { Traces }
 import ./rules/flow { ticks_per_second }
 import ./rules/grid { Place }
+import ./rules/ropes { Corner, Percent }
 import ./rules/shelter { Shelter }
 
 pub var shelter = Shelter.after_rain(Random.below(1_000_000))
@@ -32,3 +33,5 @@ pub fn push_broom() {
 }
 
 pub fn let_broom_down() { @shelter.broom.let_down() }
+
+pub fn haul(corner: Corner, tightness: Percent) { @shelter.ropes.set(corner, tightness) }

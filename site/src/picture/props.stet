@@ -1,9 +1,39 @@
 // Paints the things that hold the cloth up.
 import browser
 import ../rules/numbers { mix }
+import ../rules/ropes { Corner }
 import ../rules/shelter { Shelter }
-import ./pen { Pen, fill_shape, glow, stroke_line }
+import ./pen { Pen, fill_oval, fill_shape, glow, stroke_line }
 import ./stage { Point, Stage, scale_at }
+
+// Where each rope's pulley is, and the foot of its post, as shares of the stage.
+pub data Post { x: F64, top: F64, foot: F64 }
+
+pub table post_of(corner: Corner) -> Post {
+  :back_left   => Post { x: 0.035, top: 0.03, foot: 1.02 }
+  :front_left  => Post { x: 0.125, top: 0.41, foot: 0.9 }
+  :front_right => Post { x: 0.875, top: 0.41, foot: 0.9 }
+  :back_right  => Post { x: 0.965, top: 0.03, foot: 1.02 }
+}
+
+// The rope's loose end isn't painted here, since it's a slider.
+pub fn paint_rigging(pen: Pen, stage: Stage, shelter: Shelter, corner: Corner) {
+  (post, unit) = (post_of(corner), stage.unit())
+  pulley = stage.at(post.x, post.top)
+  outward = at(22.0 * unit * (post.x - 0.5).sign(), 0.0)
+  bracket = pulley + outward - at(0.0, 12.0 * unit)
+  foot = stage.at(post.x, post.foot) + outward
+  stroke_line(pen, [foot, bracket - at(0.0, 10.0 * unit)], "#0d141e", 9.0 * unit)
+  stroke_line(pen, [bracket, pulley], "#0d141e", 4.0 * unit)
+  fill_oval(pen, foot, 13.0 * unit, 0.4, "#0d141e")
+
+  eyelet = stage.on_cloth(shelter.cloth, corner.place.nearest_cell())
+  stroke_line(pen, [pulley, eyelet], "#d9bd8b", 3.0 * unit)
+  for ring in [pulley, eyelet] {
+    fill_oval(pen, ring, 6.5 * unit, 1.0, "#d2a656")
+    fill_oval(pen, ring, 2.8 * unit, 1.0, "#3a2a16")
+  }
+}
 
 // A lowered broom is drawn this many meters under the cloth, to show where it's aimed.
 const hover_gap = 0.05
