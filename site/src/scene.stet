@@ -9,6 +9,10 @@ import ./picture/rain
 import ./picture/street
 import ./rope_control { RopeControl }
 import ./rules/ropes { Corner }
+import ./bucket_control { BucketControl }
+import ./picture/pails
+import ./rules/buckets { Bucket }
+import ./picture/spills
 import ./state
 
 // Sizes a canvas to the stage, which also wipes it, and gives a pen that draws in CSS pixels.
@@ -51,10 +55,14 @@ fn paint(pen: Pen, stage: Stage, sheet: WashSheet) {
     rain.paint_street_rain(pen, stage, state.shelter)
   }
 
-  rain.paint_drips(pen, stage, state.shelter)
+  for corner in Corner.all { props.paint_post(pen, stage, corner) }
+  pails.paint(pen, stage, state.shelter, state.traces, :inside)
+  spills.paint_drips(pen, stage, state.shelter)
+  pails.paint(pen, stage, state.shelter, state.traces, :outside)
+  spills.paint_splashes(pen, stage, state.shelter, state.traces)
   awning.paint(pen, stage, state.shelter.cloth, state.traces.depths, sheet)
   rain.paint_marks(pen, stage, state.shelter.cloth, state.traces)
-  for corner in Corner.all { props.paint_rigging(pen, stage, state.shelter, corner) }
+  for corner in Corner.all { props.paint_rope(pen, stage, state.shelter, corner) }
   props.paint_broom(pen, stage, state.shelter)
 }
 
@@ -74,5 +82,6 @@ pub view Scene() {
     <BroomControl/>
     <BroomCaption/>
     for corner in Corner.all { <RopeControl corner={corner}/> }
+    for bucket in Bucket.all { <BucketControl bucket={bucket}/> }
   </div>
 }

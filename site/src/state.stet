@@ -1,5 +1,6 @@
 // The page's state, and all that can be done to it.
 import ./picture/traces { Traces }
+import ./rules/buckets { Bucket, Spot }
 import ./rules/flow { ticks_per_second }
 import ./rules/grid { Place }
 import ./rules/ropes { Corner, Percent }
@@ -35,3 +36,15 @@ pub fn push_broom() {
 pub fn let_broom_down() { @shelter.broom.let_down() }
 
 pub fn haul(corner: Corner, tightness: Percent) { @shelter.ropes.set(corner, tightness) }
+
+pub fn move_bucket(bucket: Bucket, spot: Spot) { @shelter.lineup.move(bucket, spot) }
+
+pub fn nudge_bucket(bucket: Bucket, is_rightward: Bool) {
+  @shelter.lineup.nudge(bucket, is_rightward)
+}
+
+pub fn tip_out(bucket: Bucket) {
+  if @shelter.water.held_by(bucket) == 0 { return }
+  @shelter.tip_out(bucket)
+  @traces.start_tipping(bucket)
+}

@@ -16,8 +16,7 @@ pub table post_of(corner: Corner) -> Post {
   :back_right  => Post { x: 0.965, top: 0.03, foot: 1.02 }
 }
 
-// The rope's loose end isn't painted here, since it's a slider.
-pub fn paint_rigging(pen: Pen, stage: Stage, shelter: Shelter, corner: Corner) {
+pub fn paint_post(pen: Pen, stage: Stage, corner: Corner) {
   (post, unit) = (post_of(corner), stage.unit())
   pulley = stage.at(post.x, post.top)
   outward = at(22.0 * unit * (post.x - 0.5).sign(), 0.0)
@@ -26,7 +25,12 @@ pub fn paint_rigging(pen: Pen, stage: Stage, shelter: Shelter, corner: Corner) {
   stroke_line(pen, [foot, bracket - at(0.0, 10.0 * unit)], "#0d141e", 9.0 * unit)
   stroke_line(pen, [bracket, pulley], "#0d141e", 4.0 * unit)
   fill_oval(pen, foot, 13.0 * unit, 0.4, "#0d141e")
+}
 
+// The rope's loose end isn't painted here, since it's a slider.
+pub fn paint_rope(pen: Pen, stage: Stage, shelter: Shelter, corner: Corner) {
+  (post, unit) = (post_of(corner), stage.unit())
+  pulley = stage.at(post.x, post.top)
   eyelet = stage.on_cloth(shelter.cloth, corner.place.nearest_cell())
   stroke_line(pen, [pulley, eyelet], "#d9bd8b", 3.0 * unit)
   for ring in [pulley, eyelet] {

@@ -1,10 +1,9 @@
-// Paints the rain in the street, the marks of the drops on the cloth, and the water that pours off.
+// Paints the rain in the street, and the marks of the drops on the cloth.
 import browser
 import ../rules/cloth { Cloth }
 import ../rules/grid { place_of }
 import ../rules/numbers { mix }
-import ../rules/shelter { Impact, Shelter, falling_ticks }
-import ../rules/water { Drip }
+import ../rules/shelter { Impact, Shelter }
 import ./pen { Pen, fill_oval, stroke_line, trace_oval, trace_points }
 import ./stage { Point, Stage, scale_at }
 import ./street
@@ -73,21 +72,4 @@ fn paint_mark(pen: Pen, stage: Stage, cloth: Cloth, impact: Impact, age: F64) {
       }
     }
   }
-}
-
-pub fn paint_drips(pen: Pen, stage: Stage, shelter: Shelter) {
-  for drip in shelter.water.drips {
-    age = F64(shelter.ticks - drip.left_at_tick) / F64(falling_ticks)
-    streak = [drip_point(stage, shelter, drip, age), drip_point(stage, shelter, drip, age + 0.04)]
-    width = stage.unit() * min(0.65 * F64(drip.amount).sqrt(), 9.0)
-    stroke_line(pen, streak, "rgb(186 226 250 / 0.7)", width)
-  }
-}
-
-// Where a drip is when it has fallen for this share of its time.
-fn drip_point(stage: Stage, shelter: Shelter, drip: Drip, age: F64) -> Point {
-  top = stage.on_cloth(shelter.cloth, drip.cell)
-  bottom = stage.on_ground(place_of(drip.cell))
-  waver = (F64(drip.left_at_tick) * 0.3 + F64(drip.cell) * 2.1).sin() * 0.004 * stage.width
-  Point { x: mix(top.x, bottom.x + waver, age), y: mix(top.y, bottom.y, min(age * age, 0.98)) }
 }

@@ -1,4 +1,5 @@
 // What the rain leaves for the eye alone. Nothing here affects the water or the sound.
+import ../rules/buckets { Bucket, bucket_count }
 import ../rules/grid { cell_count }
 import ../rules/numbers { mix }
 import ../rules/shelter { Happenings, Shelter }
@@ -14,6 +15,7 @@ pub type Traces {
   pub readonly depths: List<F64> = List.filled(cell_count, 0.0),
   // What happened in each of the last few ticks, oldest first.
   pub readonly recent: List<Happenings> = [],
+  tips: List<F64> = List.filled(bucket_count, 0.0),
 }
 
 pub fn Traces.new() -> Traces { Traces {} }
@@ -21,6 +23,7 @@ pub fn Traces.new() -> Traces { Traces {} }
 pub fn Traces.tick(edit self, shelter: Shelter, happenings: Happenings) {
   @recent.push(happenings)
   if @recent.size > mark_ticks { _ = @recent.remove(0) }
+  for edit tip in @tips { tip = max(tip - 0.018, 0.0) }
   for cell, amount in shelter.water.cells {
     (shown, depth) = (@depths[cell], F64(amount))
     is_drying = depth < shown < damp_depth
@@ -30,3 +33,8 @@ pub fn Traces.tick(edit self, shelter: Shelter, happenings: Happenings) {
 
 // How old an entry of `recent` is, from 0 when it's new to 1 when it's forgotten.
 pub fn Traces.age_of(self, index: Int) -> F64 { F64(@recent.size - index) / F64(mark_ticks) }
+
+pub fn Traces.start_tipping(edit self, bucket: Bucket) { @tips[Int(bucket)] = 1.0 }
+
+// Falls from 1 to 0 while a bucket is tipped over and stood up again.
+pub fn Traces.tipping(self, bucket: Bucket) -> F64 { @tips[Int(bucket)] }

@@ -40,7 +40,8 @@ pub type Lineup { spots: List<Spot> }
     every b in 0..bucket_count { a == b or are_apart(@spots[a], @spots[b]) }
   }
 
-pub fn Lineup.new() -> Lineup { Lineup { spots: [38, 47, 57, 66] } }
+// The middle two begin below the places where the awning most often pours.
+pub fn Lineup.new() -> Lineup { Lineup { spots: [38, 47, 59, 67] } }
 
 pub fn Lineup.spot_of(self, bucket: Bucket) -> Spot { @spots[Int(bucket)] }
 

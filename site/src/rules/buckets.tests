@@ -21,7 +21,7 @@ test "a bucket can't be put in another" {
 test "a nudge steps over the other buckets, and stops at the end" {
   var lineup = Lineup()
   for _ in 0..3 { lineup.nudge(:red, true) }
-  expect lineup.spot_of(:red) == 73
+  expect lineup.spot_of(:red) == 74
   for _ in 0..50 { lineup.nudge(:red, true) }
   expect lineup.spot_of(:red) == 104
 }

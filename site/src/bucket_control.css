@@ -1,0 +1,18 @@
+button {
+  position: absolute;
+  translate: -50% -94%;
+  min-height: 0;
+  padding: 0;
+  background: none;
+  color: #fff;
+  text-align: center;
+  text-shadow: 0 1px 3px rgb(0 0 0 / 0.9), 0 0 8px rgb(0 0 0 / 0.5);
+  line-height: 1.15;
+  white-space: nowrap;
+  cursor: grab;
+  touch-action: none;
+}
+
+button:active { cursor: grabbing }
+b { display: block; font: 700 clamp(0.8rem, 1.8vw, 1.6rem) / 1.1 var(--font-heading) }
+small { color: inherit; font-size: clamp(0.6rem, 1.05vw, 0.9rem); font-variant-numeric: tabular-nums }

@@ -1,0 +1,82 @@
+import page
+import ./picture/pails { pail_at }
+import ./picture/stage { Stage }
+import ./rules/buckets { Bucket, Spot, last_spot }
+import ./state
+
+// On a stage of this size, every length is a percentage.
+const percentages = Stage { width: 100.0, height: 100.0 }
+
+// A press that moves further than this many pixels is a drag, and not a click.
+const least_drag = 6.0
+
+// `grabbed_at` is in pixels across the window, and `stood_at` is a percentage of the stage.
+data Grip { pointer: Int, grabbed_at: F64, stood_at: F64 }
+
+// A clear button over the painted bucket. A click tips it out, and a drag or an arrow key moves it.
+pub view BucketControl(bucket: Bucket) {
+  var grip: Grip? = none
+  var was_dragged = false
+  live pail = pail_at(percentages, bucket, state.shelter.lineup.spot_of(bucket))
+  live held = state.shelter.water.held_by(bucket)
+
+  fn grab(event: PointerEvent) {
+    if event.button != 0 { return }
+    @grip = Grip { pointer: event.id, grabbed_at: event.client_x, stood_at: @pail.foot.x }
+    @was_dragged = false
+  }
+
+  fn drag(event: PointerEvent) {
+    if @grip is some(grip) and grip.pointer == event.id {
+      moved = event.client_x - grip.grabbed_at
+      if moved.abs() > least_drag { @was_dragged = true }
+      picture = page.rect("#picture") else return
+      if @was_dragged {
+        move_near(bucket, grip.stood_at + 100.0 * moved / picture.width)
+      }
+    }
+  }
+
+  <button
+    class="plain"
+    aria-label="Tip out the {bucket.name} bucket"
+    aria-describedby="bucket-{bucket.name}"
+    aria-keyshortcuts="ArrowLeft ArrowRight"
+    title="Drag to move it, or click to tip it out"
+    style.left="{@pail.foot.x}%"
+    style.top="{@pail.foot.y}%"
+    style.width="{2.0 * @pail.radius}%"
+    style.height="{@pail.height}%"
+    on.pointerdown={grab(event)}
+    on.pointermove={drag(event)}
+    on.pointerup={@grip = none}
+    on.pointercancel={@grip = none}
+    on.keydown.left.prevent={state.nudge_bucket(bucket, is_rightward: false)}
+    on.keydown.right.prevent={state.nudge_bucket(bucket, is_rightward: true)}
+    on.click={
+      is_from_key = event.click_count == 0
+      if is_from_key or not @was_dragged { state.tip_out(bucket) }
+    }
+  >
+    <span id="bucket-{bucket.name}">
+      <b>{state.shelter.note_of(bucket).label()}</b>
+      " "
+      <small>
+        if @held == bucket.capacity { "Full" } else { "{@held / 1000}.{@held / 100 % 10} L" }
+      </small>
+    </span>
+  </button>
+}
+
+// Puts a bucket in the free spot that's nearest to `x`.
+fn move_near(bucket: Bucket, x: F64) {
+  var nearest: Spot = 0, least = F64.infinity()
+  for spot in 0..=last_spot {
+    distance = (pail_at(percentages, bucket, spot).foot.x - x).abs()
+    if distance < least and state.shelter.lineup.has_room(bucket, spot) {
+      (nearest, least) = (spot, distance)
+    }
+  }
+
+  state.move_bucket(bucket, nearest)
+}

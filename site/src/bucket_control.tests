@@ -1,0 +1,74 @@
+import test_tabs { BrowserTab, becomes_true, css, open_tab, wait }
+
+with test_tabs
+
+const green = "Tip out the green bucket"
+
+fn label(tab: BrowserTab) -> Text { tab.texts(css("#bucket-green"))[0] }
+
+fn middle_of(tab: BrowserTab, bucket: Str) -> F64 {
+  box = tab.bounding_box(bucket)
+  box.x + box.width / 2.0
+}
+
+// Whether the green bucket is painted blue at this share of its height.
+fn is_wet_at(tab: BrowserTab, share: F64) -> Bool {
+  box = tab.bounding_box(green)
+  color = tab.color_at(css("#picture"), box.x + 0.4 * box.width, box.y + (1.0 - share) * box.height)
+  color.b > color.g
+}
+
+// Raising the back of the awning sends its puddles over the front.
+fn with_water() -> BrowserTab {
+  tab = open_tab("/")
+  tab.set_frame_rate(4)
+  for rope in ["Back left rope", "Back right rope"] { tab.type(rope, "100") }
+  wait(6s)
+  tab
+}
+
+fn drag_by(tab: BrowserTab, pixels: F64) {
+  tab.point_at(green, 30.0, 30.0)
+  tab.pointer_down()
+  tab.point_at(green, 30.0 + pixels, 30.0)
+  tab.pointer_up()
+}
+
+test "a bucket shows its note and its level, and a click tips it out" {
+  tab = with_water()
+  words = label(tab).split(' ').list().map(word => "{word}")
+  liters = words[1].to_float() else panic("the bucket's label has no amount")
+  expect 2.0 < liters < 9.0
+  expect words[0] == ["A3", "C4", "D4", "E4", "G4", "A4", "C5"][(0.7 * liters).to_int_clamped(0, 6)]
+  expect is_wet_at(tab, liters / 10.0 - 0.15) and not is_wet_at(tab, liters / 10.0 + 0.05)
+  tab.click(green)
+  expect label(tab) == "A3 0.0 L"
+}
+
+test "dragging a bucket carries its water along, and Enter still tips it out afterward" {
+  tab = with_water()
+  before = middle_of(tab, green)
+  drag_by(tab, 300.0)
+  expect middle_of(tab, green).is_near(before + 300.0, 12.0)
+  expect not label(tab).starts_with("A3")
+  tab.press_in(green, "enter")
+  expect label(tab) == "A3 0.0 L"
+}
+
+test "a bucket that's dropped on another stands beside it" {
+  tab = open_tab("/")
+  yellow = "Tip out the yellow bucket"
+  before = middle_of(tab, green)
+  drag_by(tab, middle_of(tab, yellow) - before)
+  expect middle_of(tab, green) < before
+  expect not tab.bounding_box(green).overlaps(tab.bounding_box(yellow))
+}
+
+test "the arrow keys move a bucket by a cell" {
+  tab = open_tab("/")
+  before = middle_of(tab, green)
+  tab.press_in(green, "left")
+  expect middle_of(tab, green).is_near(before - 17.4, 0.5)
+  tab.press_in(green, "right")
+  expect middle_of(tab, green).is_near(before, 0.5)
+}

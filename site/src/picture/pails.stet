@@ -1,0 +1,119 @@
+// Paints the buckets, which are thin enough for their water to show through.
+import browser
+import math { pi }
+import ../rules/buckets { Bucket, Spot, cell_above, reach }
+import ../rules/grid { Place, columns, place_of }
+import ../rules/numbers { mix }
+import ../rules/shelter { Shelter }
+import ./pen { Pen, fill_oval, glow }
+import ./stage { Point, Stage, scale_at }
+import ./traces { Traces }
+
+// `radius` is the mouth's, which is as wide as the stretch of hem that the bucket catches from.
+pub data Pail { foot: Point, radius: F64, height: F64 }
+
+table color_of(bucket: Bucket) -> Str {
+  :red    => "214 78 66"
+  :yellow => "232 184 62"
+  :green  => "78 172 120"
+  :white  => "222 228 232"
+}
+
+const taper = 0.74
+const flatness = 0.18
+
+pub fn pail_at(stage: Stage, bucket: Bucket, spot: Spot) -> Pail {
+  place = place_of(cell_above(spot))
+  foot = stage.on_ground(place)
+  edge = Place { ..place, across: place.across + (F64(reach) + 0.4) / F64(columns - 1) }
+  height = stage.height * scale_at(place) * (0.07 + F64(bucket.capacity) / 130_000.0)
+  Pail { foot, radius: stage.on_ground(edge).x - foot.x, height }
+}
+
+pub fn pail_of(stage: Stage, shelter: Shelter, bucket: Bucket) -> Pail {
+  pail_at(stage, bucket, shelter.lineup.spot_of(bucket))
+}
+
+// Falling water goes between a bucket's inside and its outside, so they're painted separately.
+pub type Part = inside | outside
+
+pub fn paint(pen: Pen, stage: Stage, shelter: Shelter, traces: Traces, part: Part) {
+  farthest_first = Bucket.all.sorted_by(it => -grid.row_of(cell_above(shelter.lineup.spot_of(it))))
+  for bucket in farthest_first {
+    pail = pail_of(stage, shelter, bucket)
+    tipping = traces.tipping(bucket)
+    if part == :inside { paint_ground(pen, pail, tipping) }
+    pen.save()
+    pen.translate(pail.foot.x, pail.foot.y - 0.6 * pail.radius * (pi * tipping).sin())
+    pen.rotate(1.5 * (pi * tipping).sin())
+    match part {
+      :inside => paint_inside(pen, pail, color_of(bucket))
+      :outside => {
+        fullness = F64(shelter.water.held_by(bucket)) / F64(bucket.capacity)
+        paint_outside(pen, pail, color_of(bucket), fullness)
+      }
+    }
+
+    pen.restore()
+  }
+}
+
+// A bucket's shadow, and the water that spreads from it as it's tipped out.
+fn paint_ground(pen: Pen, pail: Pail, tipping: F64) {
+  glow(pen, pail.foot, 1.5 * pail.radius, 0.25, "0 0 0", 0.9)
+  if tipping > 0.0 {
+    fill_oval(
+      pen,
+      pail.foot,
+      pail.radius * mix(3.0, 0.5, tipping),
+      0.15,
+      "rgb(140 196 232 / {0.7 * tipping})",
+    )
+  }
+}
+
+fn paint_inside(pen: Pen, pail: Pail, color: Str) {
+  mouth = Point { x: 0.0, y: -pail.height }
+  fill_oval(pen, mouth, pail.radius, flatness, "#111a25")
+  fill_oval(pen, mouth, pail.radius, flatness, "rgb({color} / 0.25)")
+  stroke_rim(pen, pail, color)
+}
+
+fn paint_outside(pen: Pen, pail: Pail, color: Str, fullness: F64) {
+  if fullness > 0.95 {
+    fill_oval(pen, Point { x: 0.0, y: -pail.height }, 0.96 * pail.radius, flatness, "#6fb4dc")
+  }
+
+  trace_side(pen, pail, 1.0)
+  pen.fill_style = "rgb({color})"
+  pen.fill()
+  trace_side(pen, pail, fullness)
+  pen.fill_style = "rgb(22 104 176 / 0.78)"
+  pen.fill()
+
+  sheen = pen.create_linear_gradient(-pail.radius, 0, pail.radius, 0)
+  for (share, darkness) in [(0.0, 0.6), (0.3, 0.08), (0.65, 0.35), (1.0, 0.75)] {
+    sheen.add_color_stop(share, "rgb(10 16 28 / {darkness})")
+  }
+
+  trace_side(pen, pail, 1.0)
+  pen.fill_style = sheen
+  pen.fill()
+  pen.begin_path()
+  pen.ellipse(0, -pail.height, pail.radius, pail.radius * flatness, 0, 0, pi)
+  stroke_rim(pen, pail, color)
+}
+
+fn stroke_rim(pen: Pen, pail: Pail, color: Str) {
+  pen.stroke_style = "rgb({color})"
+  pen.line_width = 0.07 * pail.radius
+  pen.stroke()
+}
+
+// The near side of a bucket, from its foot up to this share of its height.
+fn trace_side(pen: Pen, pail: Pail, share: F64) {
+  (bottom, top) = (taper * pail.radius, mix(taper, 1.0, share) * pail.radius)
+  pen.begin_path()
+  pen.ellipse(0, -share * pail.height, top, top * flatness, 0, pi, 0, true)
+  pen.ellipse(0, 0, bottom, bottom * flatness, 0, 0, pi)
+}
