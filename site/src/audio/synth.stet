@@ -1,0 +1,88 @@
+// Makes every sample that the page plays. It runs on the browser's audio thread.
+import ./ambience { Echo, Hiss }
+import ./limiter { Limiter, made_safe }
+import ./noise { Noise }
+import ./voice { Sound, Voice }
+
+// This bounds the work for each block. Beyond it, a new sound replaces the faintest.
+const most_voices = 128
+const faintest_level = 0.0004
+
+// What to play next. `volume` is from 0 to 1.
+pub data Cue { sounds: List<Sound>, hiss: F64, volume: F64 }
+
+pub type Synth {
+  rate: F64,
+  voices: List<Voice> = [],
+  noise: Noise = Noise(),
+  hisses: [Hiss; 2],
+  echoes: [Echo; 2],
+  limiter: Limiter,
+  hiss_level: F64 = 0.0,
+  wanted_volume: F64 = 0.0,
+  volume: F64 = 0.0,
+  peak: F64 = 0.0,
+  // This is kept from block to block, so that the audio thread needn't allocate it.
+  mixed: List<F64> = [],
+}
+
+pub fn Synth.new(rate: F64) -> Synth {
+  Synth {
+    rate,
+    hisses: [Hiss(rate), Hiss(rate)],
+    echoes: [Echo([0.0437, 0.0713, 0.1091], rate), Echo([0.0511, 0.0797, 0.1013], rate)],
+    limiter: Limiter(rate),
+  }
+}
+
+// Returns the loudest sample since the last cue.
+pub fn Synth.play(edit self, cue: Cue) -> F64 {
+  @hiss_level = cue.hiss
+  @wanted_volume = cue.volume
+  for sound in cue.sounds { @voices.push(Voice(sound, @rate)) }
+  if @voices.size > most_voices {
+    @voices.sort_with((a, b) => a.level() > b.level())
+    @voices.truncate(most_voices)
+  }
+
+  replace(edit @peak, 0.0)
+}
+
+// Writes the next block of samples, where left and right alternate.
+pub fn Synth.fill(edit self, edit block: [F32]) {
+  // Whatever has been played, every sample is a number, and is within half of full scale.
+  claim every sample in block { -0.5 <= sample <= 0.5 }
+
+  if @mixed.size != block.size { @mixed = List.filled(block.size, 0.0) }
+  @mix_voices()
+  @add_street()
+  @set_level()
+  for i in 0..block.size { block[i] = made_safe(@mixed[i]) }
+}
+
+fn Synth.mix_voices(edit self) {
+  @mixed.fill(0.0)
+  for edit voice in @voices { voice.add_to(edit @mixed, edit @noise) }
+  @voices.retain(voice => voice.level() > faintest_level)
+}
+
+fn Synth.add_street(edit self) {
+  for ear in 0..2 {
+    edit hiss = @hisses[ear]
+    edit echo = @echoes[ear]
+    for i in ear..@mixed.size by 2 {
+      @mixed[i] += echo.next(@mixed[i]) + hiss.next(@hiss_level, edit @noise)
+    }
+  }
+}
+
+// The volume comes after the limiter, so turning it down lowers the loudest moments too.
+fn Synth.set_level(edit self) {
+  for left in 0..@mixed.size - 1 by 2 {
+    @volume += (@wanted_volume - @volume).clamp(-0.0005, 0.0005)
+    gain = @volume * @limiter.gain(@mixed[left], @mixed[left + 1])
+    @mixed[left] *= gain
+    @mixed[left + 1] *= gain
+    @peak = max(@peak, max(@mixed[left].abs(), @mixed[left + 1].abs()))
+  }
+}
