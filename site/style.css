@@ -2,10 +2,14 @@
 
 @palette { color: #f4a259; gray: cool }
 
-:root { --font-heading: "Iowan Old Style", Palatino, Georgia, serif }
+:root {
+  --font-heading: "Iowan Old Style", Palatino, Georgia, serif;
+  --quiet: #a3b3c6;
+  --track: #243142;
+}
 
 body { background: #0c131d }
-main { display: grid; grid-template: minmax(22rem, 1fr) auto / minmax(0, 1fr); min-height: 100dvh }
+main { display: grid; grid-template: minmax(max(20rem, 62svh), 1fr) auto / minmax(0, 1fr); min-height: 100dvh }
 
 .tone-bright { color: #ffe3a1 }
 .tone-dull { color: #d99a6c }

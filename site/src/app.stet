@@ -1,10 +1,15 @@
 import site
+import ./output { BrowserOutput, Output }
+import ./panel { Panel }
 import ./scene { Scene }
+
+with Output = BrowserOutput {}
 
 const config = site.Config { base: "./" }
 
 view Page() {
   <main class="dark">
     <Scene/>
+    <Panel/>
   </main>
 }

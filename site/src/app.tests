@@ -18,5 +18,5 @@ test "the street and the awning are painted again to fit a new window" {
   box = tab.bounding_box(css("#picture"))
   expect tab.color_at(css("#street"), 595.0, box.height - 5.0).a == 255
   expect tab.color_at(css("#picture"), 300.0, 0.3 * box.height).a == 255
-  expect tab.color_at(css("#picture"), 590.0, 0.95 * box.height).a == 0
+  expect tab.color_at(css("#picture"), 545.0, 0.95 * box.height).a == 0
 }

@@ -1,17 +1,16 @@
-import test_tabs { BrowserTab, css, open_tab, wait }
+import test_tabs { BrowserTab, css, wait }
+import ./output { Output }
+import ./rules/shelter { Shelter }
+import ./testing { SilentOutput, open }
 
-with test_tabs
-
-fn open() -> BrowserTab {
-  tab = open_tab("/")
-  tab.set_frame_rate(5)
-  tab
-}
+with test_tabs, Output = SilentOutput {}
 
 // Where the puddle at the back left is drawn.
 fn puddle(tab: BrowserTab) -> (F64, F64) {
   box = tab.bounding_box("Broom")
-  (0.255 * box.width, 0.28 * box.height)
+  stage = Stage { width: box.width, height: box.height }
+  point = stage.on_cloth(Shelter.after_rain(1).cloth, grid.cell_at(9, 8))
+  (point.x, point.y)
 }
 
 fn caption(tab: BrowserTab) -> Text { tab.texts(css(".caption"))[0] }

@@ -1,4 +1,5 @@
-import test_tabs { BrowserTab, becomes_true, css, open_tab, wait }
+import test_tabs { BrowserTab, css, wait }
+import ./testing { open }
 
 with test_tabs
 
@@ -20,8 +21,7 @@ fn is_wet_at(tab: BrowserTab, share: F64) -> Bool {
 
 // Raising the back of the awning sends its puddles over the front.
 fn with_water() -> BrowserTab {
-  tab = open_tab("/")
-  tab.set_frame_rate(4)
+  tab = open()
   for rope in ["Back left rope", "Back right rope"] { tab.type(rope, "100") }
   wait(6s)
   tab
@@ -56,7 +56,7 @@ test "dragging a bucket carries its water along, and Enter still tips it out aft
 }
 
 test "a bucket that's dropped on another stands beside it" {
-  tab = open_tab("/")
+  tab = open()
   yellow = "Tip out the yellow bucket"
   before = middle_of(tab, green)
   drag_by(tab, middle_of(tab, yellow) - before)
@@ -65,7 +65,7 @@ test "a bucket that's dropped on another stands beside it" {
 }
 
 test "the arrow keys move a bucket by a cell" {
-  tab = open_tab("/")
+  tab = open()
   before = middle_of(tab, green)
   tab.press_in(green, "left")
   expect middle_of(tab, green).is_near(before - 17.4, 0.5)

@@ -1,4 +1,5 @@
-import test_tabs { BrowserTab, css, open_tab, wait }
+import test_tabs { BrowserTab, css, wait }
+import ./testing { open }
 
 with test_tabs
 
@@ -9,8 +10,7 @@ fn is_cloth_at(tab: BrowserTab, x: F64, y: F64) -> Bool {
 
 test "letting out a rope drops its own corner in the picture" {
   (rope, x) = each(("Front left rope", 0.19), ("Front right rope", 0.81))
-  tab = open_tab("/")
-  tab.set_frame_rate(5)
+  tab = open()
   tab.point_at("Broom", 640.0, 150.0)
   wait(400ms)
   expect not is_cloth_at(tab, x, 0.53)
@@ -21,7 +21,7 @@ test "letting out a rope drops its own corner in the picture" {
 }
 
 test "pulling a rope down tightens it, and doesn't work the broom" {
-  tab = open_tab("/")
+  tab = open()
   box = tab.bounding_box("Back left rope")
   tab.point_at("Back left rope", box.width / 2.0, 0.55 * box.height)
   tab.pointer_down()

@@ -1,4 +1,7 @@
 // The page's state, and all that can be done to it.
+import ./audio/score { Score, hiss_of, slosh, thump }
+import ./audio/voice { Sound }
+import ./speaker
 import ./picture/traces { Traces }
 import ./rules/buckets { Bucket, Spot }
 import ./rules/flow { ticks_per_second }
@@ -10,6 +13,8 @@ pub var shelter = Shelter.after_rain(Random.below(1_000_000))
 pub var traces = Traces()
 pub var has_poked = false
 
+var composer = Score()
+
 // The part of a tick that was left over from the last advance.
 var spare_ticks = 0.0
 
@@ -20,17 +25,48 @@ pub fn advance(elapsed_ms: F64) {
   @spare_ticks += elapsed_ms.clamp(0.0, longest_gap_ms) * F64(ticks_per_second) / 1000.0
   ticks = @spare_ticks.round().to_int_clamped(0, ticks_per_second)
   @spare_ticks -= F64(ticks)
-  for _ in 0..ticks {
+  var sounds = List<Sound>()
+  for tick in 0..ticks {
     happenings = @shelter.tick()
+
+    // A slow frame has several ticks, whose sounds are spaced out as they would have been.
+    lateness = F64(tick) / F64(ticks_per_second)
+    for sound in @composer.sounds_of(happenings, @shelter) {
+      sounds.push(Sound { ..sound, delay_seconds: sound.delay_seconds + lateness })
+    }
+
     @traces.tick(@shelter, happenings)
   }
+
+  if ticks > 0 { play(sounds) }
 }
+
+fn play(take sounds: List<Sound>) {
+  speaker.play(sounds, hiss_of(@shelter.weather, @shelter.ticks))
+}
+
+// A hidden tab gets no frames, but someone may be listening to it while they work.
+task rain_while_hidden {
+  run while speaker.is_on
+
+  loop {
+    before = Clock.monotonic()
+    await sleep(50ms)
+    if not Window.is_visible() { advance(F64((Clock.monotonic() - before).ms())) }
+  }
+}
+
+pub fn set_rain(rain: Percent) { @shelter.weather.rain = rain }
+
+pub fn set_wind(wind: Percent) { @shelter.weather.wind = wind }
 
 pub fn aim_broom(place: Place) { @shelter.broom.aim_at(place) }
 
 pub fn push_broom() {
   @shelter.broom.push()
   @has_poked = true
+  speaker.turn_on_unless_muted()
+  play([thump(@shelter)])
 }
 
 pub fn let_broom_down() { @shelter.broom.let_down() }
@@ -45,6 +81,7 @@ pub fn nudge_bucket(bucket: Bucket, is_rightward: Bool) {
 
 pub fn tip_out(bucket: Bucket) {
   if @shelter.water.held_by(bucket) == 0 { return }
+  play(slosh(@shelter, bucket))
   @shelter.tip_out(bucket)
   @traces.start_tipping(bucket)
 }

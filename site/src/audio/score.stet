@@ -1,6 +1,7 @@
 // Turns what happens under the awning into sounds for the synthesizer.
 import random { Rng }
 import ../rules/buckets { Bucket, bucket_count, cell_above }
+import ../rules/flow { ticks_per_second }
 import ../rules/grid { Cell, place_of }
 import ../rules/numbers { mix }
 import ../rules/shelter { Happenings, Impact, Shelter }
@@ -22,6 +23,9 @@ pub fn Score.sounds_of(edit self, happenings: Happenings, shelter: Shelter) -> L
   if happenings.landings.first_where(it => it.bucket is none) is some(landing) {
     sounds.push(splat(landing.cell, poured_into(none, happenings), @rng.float()))
   }
+
+  // Sounds that all began on a tick would buzz at the ticks' own pitch.
+  for edit sound in sounds { sound.delay_seconds = @rng.float() / F64(ticks_per_second) }
 
   sounds
 }

@@ -1,0 +1,76 @@
+// Connects the synthesizer to the browser's output. Nothing else on the page makes any sound. It's
+// behind a port so that a test can see what's played.
+import browser
+import sound
+import ./audio/synth { Cue, Synth }
+
+pub port Output {
+  // A browser allows sound only after a click or a key press, so call this from a handler.
+  start()
+  stop()
+  play(cue: Cue)
+}
+
+pub type Status = stopped | running | unavailable
+
+pub var status = Status.stopped
+
+// The loudest recent sample, where 1 is full scale.
+pub var level = 0.0
+
+var context: AudioContext? = none
+var waiting: List<Cue> = []
+
+// If the browser holds the sound up, a longer backlog than this is dropped, and not played at once.
+const longest_backlog = 30
+
+pub data BrowserOutput {}
+
+pub BrowserOutput is Output {
+  fn start(self) {
+    if output.context is none and window.supports("AudioContext") {
+      output.context = AudioContext()
+    }
+
+    output.status = :running
+    resume()
+  }
+
+  fn stop(self) {
+    output.status = :stopped
+    output.level = 0.0
+    output.waiting.clear()
+  }
+
+  fn play(self, cue: Cue) {
+    if output.waiting.size > longest_backlog { output.waiting.clear() }
+    output.waiting.push(cue)
+  }
+}
+
+action resume() {
+  restart if running
+
+  audio = @context else return
+  await audio.resume() catch _ {}
+}
+
+task run_synth {
+  run while @status == :running
+
+  if @context is some(audio) { await feed_synth(audio) }
+  @status = :unavailable
+}
+
+// This returns only if the synthesizer can't be started. It falls silent when the task stops.
+fn feed_synth(audio: AudioContext) {
+  rate = audio.sample_rate
+  var (node, kept) = await sound.keep(audio, () => Synth(rate), Synth.fill, channels: 2) else return
+  node.connect(audio.destination)
+  loop {
+    await until not @waiting.is_empty()
+    cue = @waiting.remove(0)
+    peak = await kept.run((edit it) => it.play(cue))
+    @level = max(peak, 0.93 * @level)
+  }
+}

@@ -1,0 +1,68 @@
+import test_tabs { wait }
+import ./testing { SilentOutput, open }
+
+with test_tabs, Output = SilentOutput {}
+
+fn cues_during(steps: fn()) -> List<Cue> {
+  before = Output.play.calls.size
+  steps()
+  Output.play.calls[before..].map(call => call.args.cue)
+}
+
+fn sounds_in(time: Duration) -> List<Sound> {
+  cues_during(() => wait(time)).flat_map(cue => cue.sounds)
+}
+
+test "the page is silent until Listen is pressed, and again after Mute" {
+  tab = open()
+  expect sounds_in(1s).is_empty() and Output.start.calls.is_empty()
+  for round in 1..=2 {
+    tab.click("Listen")
+    expect sounds_in(1s).size > 40 and Output.start.calls.size == round
+    tab.click("Mute")
+    expect sounds_in(1s).is_empty() and Output.stop.calls.size == round
+  }
+}
+
+test "the first poke starts the sound, but a poke doesn't undo Mute" {
+  tab = open()
+  tab.press_in("Broom", "space")
+  expect Output.play.calls[0].args.cue.sounds[0].ring.hertz < 170.0
+  tab.click("Mute")
+  expect cues_during(() => tab.press_in("Broom", "space")).is_empty()
+  expect tab.is_visible("Listen")
+}
+
+test "letting out the ropes takes the brightness out of the drumming" {
+  (tightness, is_bright) = each(("100", true), ("0", false))
+  tab = open()
+  tab.click("Listen")
+  for corner in ["Back left", "Back right", "Front left", "Front right"] {
+    tab.type("{corner} rope", tightness)
+  }
+
+  wait(1s)
+
+  // Only a drop on cloth falls in pitch.
+  drumming = sounds_in(1s).filter(sound => sound.glide < 1.0)
+  expect drumming.size > 30 and drumming.all(sound => (sound.splash.hertz > 2000.0) == is_bright)
+}
+
+test "the volume and the rain reach the synthesizer" {
+  tab = open()
+  tab.click("Listen")
+  tab.type("Volume", "50")
+  expect cues_during(() => wait(1s)).all(cue => cue.volume == 0.25 and cue.hiss > 0.01)
+  tab.type("Rain", "0")
+  expect cues_during(() => wait(1s))[0].hiss == 0.0 and tab.is_visible("Stopped")
+}
+
+test "the rain can still be heard from a hidden tab, at the same pace" {
+  tab = open()
+  tab.type("Wind", "0")
+  tab.click("Listen")
+  if each(true, false) { tab.hide() }
+
+  // A shower has 68 drops a second, and their splashes all last 7 ms.
+  expect 170 < sounds_in(3s).count(sound => sound.splash.seconds == 0.007) < 240
+}
