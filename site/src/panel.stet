@@ -3,6 +3,7 @@ import icons { Icon }
 import ./audio/limiter { ceiling }
 import ./rules/ropes { Percent }
 import ./rules/weather { rain_name, wind_name }
+import ./figures { DrummingFigures, Ledger }
 import ./output
 import ./speaker
 import ./state
@@ -17,6 +18,8 @@ pub view Panel() {
       <SoundSwitch/>
     </header>
     <Sliders/>
+    <DrummingFigures/>
+    <Ledger/>
   </div>
 }
 
@@ -83,7 +86,7 @@ view Sliders() {
 }
 
 view Slider(label: Str, percent: Percent, words: Str, on.slide: Percent) {
-  <label>
+  <div class="slider">
     {label}
     <input
       type="range"
@@ -95,5 +98,5 @@ view Slider(label: Str, percent: Percent, words: Str, on.slide: Percent) {
       on.input={on.slide(value)}
     />
     <span>{words}</span>
-  </label>
+  </div>
 }

@@ -1,6 +1,9 @@
 // The page's state, and all that can be done to it.
 import ./audio/score { Score, hiss_of, slosh, thump }
 import ./audio/voice { Sound }
+import ./rules/drumming { Drumming }
+import ./rules/tone { Timbre }
+import ./rules/water { Tally }
 import ./speaker
 import ./picture/traces { Traces }
 import ./rules/buckets { Bucket, Spot }
@@ -14,6 +17,18 @@ pub var traces = Traces()
 pub var has_poked = false
 
 var composer = Score()
+var recent_drops = Drumming()
+
+// `drops` has a count for each timbre.
+pub data Figures { tally: Tally, drops: List<Int> }
+
+// These are copied a few times a second, since nobody could read them if they changed every frame.
+pub var figures = current_figures()
+const ticks_between_figures = 12
+
+fn current_figures() -> Figures {
+  Figures { tally: @shelter.water.tally(), drops: Timbre.all.map(it => @recent_drops.count(it)) }
+}
 
 // The part of a tick that was left over from the last advance.
 var spare_ticks = 0.0
@@ -35,7 +50,9 @@ pub fn advance(elapsed_ms: F64) {
       sounds.push(Sound { ..sound, delay_seconds: sound.delay_seconds + lateness })
     }
 
+    @recent_drops.tick(happenings.impacts)
     @traces.tick(@shelter, happenings)
+    if @shelter.ticks % ticks_between_figures == 0 { @figures = current_figures() }
   }
 
   if ticks > 0 { play(sounds) }
@@ -84,4 +101,5 @@ pub fn tip_out(bucket: Bucket) {
   play(slosh(@shelter, bucket))
   @shelter.tip_out(bucket)
   @traces.start_tipping(bucket)
+  @figures = current_figures()
 }
