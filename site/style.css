@@ -9,7 +9,7 @@
 }
 
 body { background: #0c131d }
-main { display: grid; grid-template: minmax(max(20rem, 62svh), 1fr) auto / minmax(0, 1fr); min-height: 100dvh }
+main { display: grid; grid-template: minmax(clamp(20rem, 62svh, 112vw), 1fr) auto / minmax(0, 1fr); min-height: 100dvh }
 
 .tone-bright { color: #ffe3a1 }
 .tone-dull { color: #d99a6c }

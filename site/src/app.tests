@@ -1,6 +1,8 @@
 import test_tabs { css, open_tab, wait }
+import ./output { Output }
+import ./testing { SilentOutput, open }
 
-with test_tabs
+with test_tabs, Output = SilentOutput {}
 
 test "the page opens on an awning with puddles in its pockets" {
   tab = open_tab("/")
@@ -19,4 +21,18 @@ test "the street and the awning are painted again to fit a new window" {
   expect tab.color_at(css("#street"), 595.0, box.height - 5.0).a == 255
   expect tab.color_at(css("#picture"), 300.0, 0.3 * box.height).a == 255
   expect tab.color_at(css("#picture"), 545.0, 0.95 * box.height).a == 0
+}
+
+test "the page fits a laptop without scrolling, and a phone has Listen on its first screen" {
+  tab = open()
+  tab.resize(1280, 720)
+  expect tab.bounding_box(css("main")).height == 720.0
+  expect tab.bounding_box(css("#picture")).height > 520.0
+  tab.resize(360, 700)
+  expect not tab.overflows_horizontally(css("html")) and tab.bounding_box("Listen").y < 650.0
+}
+
+test "random use doesn't break the page" {
+  set_time_limit(300s)
+  open().run_random_steps(25)
 }

@@ -14,5 +14,6 @@ button {
 }
 
 button:active { cursor: grabbing }
+span { display: block; padding-top: 12% }
 b { display: block; font: 700 clamp(0.8rem, 1.8vw, 1.6rem) / 1.1 var(--font-heading) }
 small { color: inherit; font-size: clamp(0.6rem, 1.05vw, 0.9rem); font-variant-numeric: tabular-nums }

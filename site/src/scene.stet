@@ -57,13 +57,14 @@ fn paint(pen: Pen, stage: Stage, sheet: WashSheet) {
 
   for corner in Corner.all { props.paint_post(pen, stage, corner) }
   pails.paint(pen, stage, state.shelter, state.traces, :inside)
-  spills.paint_drips(pen, stage, state.shelter)
+  spills.paint_drips(pen, stage, state.shelter, from_back_edge: false)
   pails.paint(pen, stage, state.shelter, state.traces, :outside)
   spills.paint_splashes(pen, stage, state.shelter, state.traces)
   awning.paint(pen, stage, state.shelter.cloth, state.traces.depths, sheet)
   rain.paint_marks(pen, stage, state.shelter.cloth, state.traces)
   for corner in Corner.all { props.paint_rope(pen, stage, state.shelter, corner) }
   props.paint_broom(pen, stage, state.shelter)
+  spills.paint_drips(pen, stage, state.shelter, from_back_edge: true)
 }
 
 fn keep_street_painted(canvas: HTMLCanvasElement) {

@@ -21,17 +21,13 @@ pub fn Score.sounds_of(edit self, happenings: Happenings, shelter: Shelter) -> L
   var sounds = happenings.impacts.map(impact => raindrop(impact))
   for bucket in Bucket.all { sounds.extend(@ring(bucket, happenings, shelter)) }
   if happenings.landings.first_where(it => it.bucket is none) is some(landing) {
-    sounds.push(splat(landing.cell, poured_into(none, happenings), @rng.float()))
+    sounds.push(splat(landing.cell, happenings.poured_into(none), @rng.float()))
   }
 
   // Sounds that all began on a tick would buzz at the ticks' own pitch.
   for edit sound in sounds { sound.delay_seconds = @rng.float() / F64(ticks_per_second) }
 
   sounds
-}
-
-fn poured_into(bucket: Bucket?, happenings: Happenings) -> Int {
-  happenings.landings.sum(landing => if landing.bucket == bucket { landing.amount } else { 0 })
 }
 
 fn pan_of(cell: Cell) -> F64 { mix(0.1, 0.9, place_of(cell).across) }
@@ -56,7 +52,7 @@ fn raindrop(impact: Impact) -> Sound {
 fn Score.ring(edit self, bucket: Bucket, happenings: Happenings, shelter: Shelter) -> List<Sound> {
   edit rest = @rests[Int(bucket)]
   rest = max(rest - 1, 0)
-  poured = poured_into(bucket, happenings)
+  poured = happenings.poured_into(bucket)
   if poured == 0 { return [] }
 
   (hertz, pan) =

@@ -5,7 +5,7 @@ import ../rules/buckets { Bucket, Spot, cell_above, reach }
 import ../rules/grid { Place, columns, place_of }
 import ../rules/numbers { mix }
 import ../rules/shelter { Shelter }
-import ./pen { Pen, fill_oval, glow }
+import ./pen { Pen, fill_oval, glow, stroke_line }
 import ./stage { Point, Stage, scale_at }
 import ./traces { Traces }
 
@@ -51,6 +51,9 @@ pub fn paint(pen: Pen, stage: Stage, shelter: Shelter, traces: Traces, part: Par
       :outside => {
         fullness = F64(shelter.water.held_by(bucket)) / F64(bucket.capacity)
         paint_outside(pen, pail, color_of(bucket), fullness)
+        if fullness == 1.0 {
+          paint_overflow(pen, pail, traces.lately_poured_into(bucket), shelter.ticks)
+        }
       }
     }
 
@@ -102,6 +105,19 @@ fn paint_outside(pen: Pen, pail: Pail, color: Str, fullness: F64) {
   pen.begin_path()
   pen.ellipse(0, -pail.height, pail.radius, pail.radius * flatness, 0, 0, pi)
   stroke_rim(pen, pail, color)
+}
+
+// Water runs down the side of a full bucket for as long as more is coming in.
+fn paint_overflow(pen: Pen, pail: Pail, poured: Int, tick: Int) {
+  pen.global_alpha = min(F64(poured) / 60.0, 0.7)
+  pen.set_line_dash([0.3 * pail.height, 0.14 * pail.height])
+  for side in [-0.92, -0.62, 0.55, 0.75, 0.96] {
+    bulge = flatness * (1.0 - side * side).sqrt()
+    top = Point { x: side, y: bulge } * pail.radius - Point { x: 0.0, y: pail.height }
+    bottom = Point { x: side, y: bulge } * (taper * pail.radius)
+    pen.line_dash_offset = -pail.height * (0.03 * F64(tick) + side)
+    stroke_line(pen, [top, bottom], "#bae2fa", 0.04 * pail.radius)
+  }
 }
 
 fn stroke_rim(pen: Pen, pail: Pail, color: Str) {

@@ -59,7 +59,7 @@ fn paint_mark(pen: Pen, stage: Stage, cloth: Cloth, impact: Impact, age: F64) {
       }
     }
     :dull => {
-      pen.global_alpha = 0.6 * (1.0 - age)
+      pen.global_alpha = 0.5 * (1.0 - age).powi(2)
       fill_oval(pen, middle, size * mix(2.0, 4.2, age.sqrt()), 0.65, "#5a2c14")
     }
     :soft => {

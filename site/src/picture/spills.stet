@@ -11,8 +11,10 @@ import ./rain { scatter }
 import ./stage { Point, Stage }
 import ./traces { Traces }
 
-pub fn paint_drips(pen: Pen, stage: Stage, shelter: Shelter) {
+// Drips from the back edge fall in front of everything else, so they're painted separately.
+pub fn paint_drips(pen: Pen, stage: Stage, shelter: Shelter, from_back_edge: Bool) {
   for drip in shelter.water.drips {
+    if (grid.row_of(drip.cell) == 0) != from_back_edge { continue }
     age = F64(shelter.ticks - drip.left_at_tick) / F64(falling_ticks)
     streak = [drip_point(stage, shelter, drip, age), drip_point(stage, shelter, drip, age + 0.04)]
     width = stage.unit() * min(0.65 * F64(drip.amount).sqrt(), 9.0)

@@ -31,8 +31,8 @@ fn Stage.x_of(self, place: Place) -> F64 {
 
 // `height` is in meters, as the cloth measures it. The edges are drawn bowed between the corners.
 pub fn Stage.overhead(self, place: Place, height: F64) -> Point {
-  drape = mix(0.06, 0.12, place.out) * arch(place.across)
-  y = mix(0.035, 0.42, place.out) + 0.5 * (drape - height) * scale_at(place)
+  drape = mix(0.03, 0.11, place.out) * arch(place.across)
+  y = mix(0.075, 0.425, place.out) + 0.5 * (drape - height) * scale_at(place)
   Point { x: mix(@x_of(place), @width / 2.0, 0.025 * arch(place.out)), y: @height * y }
 }
 
@@ -64,6 +64,6 @@ test "the awning is overhead, and narrows toward the street" {
   stage = Stage { width: 1000.0, height: 1000.0 }
   back = stage.overhead(Place { across: 0.0, out: 0.0 }, 0.0)
   front = stage.overhead(Place { across: 0.0, out: 1.0 }, 0.0)
-  expect back.distance_to(Point { x: 60.0, y: 35.0 }) < 0.01
-  expect front.distance_to(Point { x: 174.4, y: 420.0 }) < 0.01
+  expect back.distance_to(Point { x: 60.0, y: 75.0 }) < 0.01
+  expect front.distance_to(Point { x: 174.4, y: 425.0 }) < 0.01
 }

@@ -38,3 +38,7 @@ pub fn Traces.start_tipping(edit self, bucket: Bucket) { @tips[Int(bucket)] = 1.
 
 // Falls from 1 to 0 while a bucket is tipped over and stood up again.
 pub fn Traces.tipping(self, bucket: Bucket) -> F64 { @tips[Int(bucket)] }
+
+pub fn Traces.lately_poured_into(self, bucket: Bucket) -> Int {
+  @recent.sum(happenings => happenings.poured_into(bucket))
+}

@@ -26,6 +26,11 @@ pub data Landing { cell: Cell, amount: Milliliters, bucket: Bucket? }
 // What there was to hear in one tick.
 pub data Happenings { impacts: List<Impact>, landings: List<Landing> }
 
+// With no bucket, this is what fell on the ground.
+pub fn Happenings.poured_into(self, bucket: Bucket?) -> Int {
+  @landings.sum(landing => if landing.bucket == bucket { landing.amount } else { 0 })
+}
+
 pub type Shelter {
   pub weather: Weather = Weather {},
   pub ropes: Ropes = Ropes(),
