@@ -39,6 +39,7 @@ pub data Tally { fallen: Int, on_awning: Int, in_buckets: Int, on_ground: Int }
 
 pub fn Water.tally(self) -> Tally {
   claim result.fallen == @fallen and result.on_ground == @on_ground
+  claim result.in_buckets == @buckets.sum()
   claim result.on_awning + result.in_buckets + result.on_ground == result.fallen
 
   Tally {
@@ -77,7 +78,7 @@ pub fn Water.drip_from(edit self, cell: Cell, tick: Int) {
 // The oldest drip lands, in a bucket if there's one below it. What doesn't fit runs over.
 pub fn Water.land_drip(edit self, below: Bucket?) {
   require not @drips.is_empty()
-  claim @fallen == old @fallen and @drips == old @drips[1..]
+  claim @fallen == old @fallen and @drips == old @drips[1..] and @cells == old @cells
   claim every bucket: Bucket {
     poured = if below == bucket { old @drips[0].amount } else { 0 }
     @held_by(bucket) == min(old @held_by(bucket) + poured, bucket.capacity)
@@ -96,6 +97,7 @@ pub fn Water.land_drip(edit self, below: Bucket?) {
 pub fn Water.tip_out(edit self, bucket: Bucket) {
   claim @fallen == old @fallen and @held_by(bucket) == 0
   claim @on_ground == old @on_ground + old @held_by(bucket)
+  claim every other: Bucket { other == bucket or @held_by(other) == old @held_by(other) }
 
   @on_ground += @buckets[Int(bucket)]
   @buckets[Int(bucket)] = 0
