@@ -4,7 +4,7 @@ import ../rules/cloth { Cloth }
 import ../rules/grid { place_of }
 import ../rules/numbers { mix }
 import ../rules/shelter { Impact, Shelter }
-import ./pen { Pen, fill_oval, stroke_line, trace_oval, trace_points }
+import ./pen { Pen, fill_oval, trace_oval, trace_points }
 import ./stage { Point, Stage, scale_at }
 import ./street
 import ./traces { Traces }
@@ -51,12 +51,7 @@ fn paint_mark(pen: Pen, stage: Stage, cloth: Cloth, impact: Impact, age: F64) {
   match impact.tone.timbre {
     :bright => {
       pen.global_alpha = (1.0 - age).powi(2)
-      fill_oval(pen, middle, 1.3 * size, 0.8, "#ffffff")
-      for ray in 0..6 {
-        direction = Point { x: (F64(ray) * 1.047).cos(), y: 0.7 * (F64(ray) * 1.047).sin() } * size
-        start = middle + direction * mix(2.0, 5.0, age.sqrt())
-        stroke_line(pen, [start, start + direction * 1.4], "#ffffff", 0.5 * size)
-      }
+      paint_spark(pen, middle, size, age)
     }
     :dull => {
       pen.global_alpha = 0.5 * (1.0 - age).powi(2)
@@ -72,4 +67,20 @@ fn paint_mark(pen: Pen, stage: Stage, cloth: Cloth, impact: Impact, age: F64) {
       }
     }
   }
+}
+
+fn paint_spark(pen: Pen, middle: Point, size: F64, age: F64) {
+  fill_oval(pen, middle, 1.3 * size, 0.8, "#ffffff")
+  pen.begin_path()
+  for degrees in 0..360 by 60 {
+    angle = F64(degrees).to_radians()
+    direction = Point { x: angle.cos(), y: 0.7 * angle.sin() } * size
+    start = middle + direction * mix(2.0, 5.0, age.sqrt())
+    pen.move_to(start.x, start.y)
+    pen.line_to(start.x + 1.4 * direction.x, start.y + 1.4 * direction.y)
+  }
+
+  pen.stroke_style = "#ffffff"
+  pen.line_width = 0.5 * size
+  pen.stroke()
 }
