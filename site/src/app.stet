@@ -1,4 +1,5 @@
 import site
+import widgets/tooltips
 import ./output { BrowserOutput, Output }
 import ./panel { Panel }
 import ./scene { Scene }
@@ -11,5 +12,6 @@ view Page() {
   <main class="dark">
     <Scene/>
     <Panel/>
+    <tooltips.Tooltips delay={800ms}/>
   </main>
 }

@@ -42,7 +42,7 @@ pub view BucketControl(bucket: Bucket) {
     aria-label="Tip out the {bucket.name} bucket"
     aria-describedby="bucket-{bucket.name}"
     aria-keyshortcuts="ArrowLeft ArrowRight"
-    title="Drag to move it, or click to tip it out"
+    data-tip="Drag to move it, or click to tip it out"
     style.left="{@pail.foot.x}%"
     style.top="{@pail.foot.y}%"
     style.width="{2.0 * @pail.radius}%"

@@ -72,3 +72,20 @@ test "the arrow keys move a bucket by a cell" {
   tab.press_in(green, "right")
   expect middle_of(tab, green).is_near(before, 0.5)
 }
+
+test "resting on a bucket explains it" {
+  tab = open()
+  tab.hover(green)
+  wait(1s)
+  expect tab.is_visible("Drag to move it, or click to tip it out")
+}
+
+test "after a drag that's interrupted, a tap still tips the bucket out" {
+  tab = with_water()
+  tab.finger_down(green, 30.0, 30.0)
+  tab.finger_move(green, 330.0, 30.0)
+  tab.cancel_touch()
+  expect not label(tab).starts_with("A3")
+  tab.tap(green)
+  expect label(tab) == "A3 0.0 L"
+}

@@ -54,7 +54,7 @@ view LevelMeter() {
     role="meter"
     aria-label="Output level"
     aria-valuenow={@percent}
-    title="Output level"
+    data-tip="Output level. The end of the bar is the safe ceiling."
   >
     <div style.width="{@percent}%"></div>
   </div>

@@ -10,7 +10,7 @@ pub view RopeControl(corner: Corner) {
     max="100"
     aria-label="{corner.label} rope"
     aria-valuetext="{state.shelter.ropes.tightness(corner)}% tight"
-    title="Pull down to tighten the rope"
+    data-tip="Pull down to tighten the rope"
     style.left="{100.0 * post_of(corner).x}%"
     style.top="{100.0 * post_of(corner).top}%"
     value={state.shelter.ropes.tightness(corner)}
