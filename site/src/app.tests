@@ -32,6 +32,16 @@ test "the page fits a laptop without scrolling, and a phone has Listen on its fi
   expect not tab.overflows_horizontally(css("html")) and tab.bounding_box("Listen").y < 650.0
 }
 
+test "each slider keeps its own value, and names it" {
+  tab = open()
+  expect tab.texts(css(".slider span")) == ["Shower", "Breezy", "85%"]
+  for (slider, value) in [("Rain", "90"), ("Wind", "60"), ("Volume", "30")] {
+    tab.type(slider, value)
+  }
+
+  expect tab.texts(css(".slider span")) == ["Downpour", "Gusty", "30%"]
+}
+
 test "random use doesn't break the page" {
   set_time_limit(300s)
   open().run_random_steps(25)

@@ -77,3 +77,11 @@ test "the keys work the broom, and leaving with Space held lets it down" {
   wait(3s)
   expect not caption(tab).ends_with("bright")
 }
+
+// That pocket begins with up to 80 ml in a cell of 39 square centimeters, which is 20 mm.
+test "the caption gives a puddle's depth in millimeters" {
+  tab = open()
+  (x, y) = puddle(tab)
+  tab.finger_down("Broom", x, y)
+  expect [18, 19, 20, 21, 22].any(depth => caption(tab).contains(", {depth} mm deep"))
+}
