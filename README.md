@@ -23,7 +23,7 @@ Try letting out all four ropes in a downpour, waiting half a minute, and then ha
 
 **Each impact's sound is chosen from the tension and the depth where it lands** (site/src/rules/tone.stet).
 
-- Proved: a drop's tone is the one for the cell that it strikes, as that cell was just before. It's soft on about 6 mm of water or more, and otherwise bright from 50% tension and dull below that. A bright drop's splash is at least 1 kHz above any other kind's, and a soft tone is quieter than any tone on cloth. More tension always raises the pitch, and more water never makes a tone louder.
+- Proved: a drop's tone is the one for the cell that it strikes, as that cell was just before. It's soft on about 6 mm of water or more, and otherwise bright from 50% tension and dull below that. A bright drop's splash is at least 1 kHz above any other kind's, and a soft tone is quieter than any tone on cloth. At the same depth, more tension raises the pitch. At the same tension, more water is never louder.
 - Only tested: working out the tension, and turning a tone into samples that measure as bright, dull or soft. A fat drop is also played louder and a little lower.
 
 **Even the heaviest downpour stays under a safe level** (site/src/audio/synth.stet).
