@@ -39,6 +39,7 @@ pub type Cloth {
   // How far each cell of the hem has folded over, from 0 to 1.
   folds: List<F64>,
 }
+  claim @heights.size == cell_count and @offsets.size == cell_count and @pulls.size == cell_count
 
 pub fn Cloth.new(ropes: Ropes) -> Cloth {
   zeros = List.filled(cell_count, 0.0)

@@ -57,9 +57,28 @@ pub fn Shelter.after_rain(seed: Int) -> Shelter {
   shelter
 }
 
+spec fn rain_onto(cell: Cell, impacts: [Impact]) -> Int {
+  impacts.sum(impact => if impact.drop.cell == cell { impact.drop.amount } else { 0 })
+}
+
+// Whether each drop has the tone of its own cell, as that was just before it struck. `depths` are
+// from after the last drop, so the water that this one and the later ones brought is taken off.
+spec fn have_own_tones(impacts: [Impact], cloth: Cloth, depths: [Milliliters]) -> Bool {
+  require depths.size == cell_count
+
+  every i, impact in impacts {
+    cell = impact.drop.cell
+    depth = depths[cell] - rain_onto(cell, impacts[i..])
+    0 <= depth <= depths[cell] and impact.tone == tone_for(cloth.tension_at(cell), depth)
+  }
+}
+
 pub fn Shelter.tick(edit self) -> Happenings {
   // The drops that are heard are exactly the drops that are counted.
   claim @water.fallen == old @water.fallen + result.impacts.sum(impact => impact.drop.amount)
+
+  // Each one sounds of the cloth and the water that it meets.
+  claim have_own_tones(result.impacts, @cloth, @water.cells)
 
   @ticks += 1
   @ropes.tick()
@@ -74,6 +93,7 @@ pub fn Shelter.tick(edit self) -> Happenings {
 
 fn Shelter.catch_rain(edit self) -> List<Impact> {
   claim @water.fallen == old @water.fallen + result.sum(impact => impact.drop.amount)
+  claim have_own_tones(result, @cloth, @water.cells)
 
   drops = @weather.drops(@ticks, edit @rng)
   var impacts = List<Impact>()

@@ -39,6 +39,17 @@ test "tight ropes drum brightly, and slack ones dully" {
   expect percent_that_are(timbre, shelter.run(2)) > 90
 }
 
+test "a drop sounds of the water that was there before it, and only in its own cell" {
+  var shelter = Shelter { ..calm(), cloth: Cloth(Ropes(100)) }
+  shelter.water.rain_on(pocket, 20)
+  var heard = List<Timbre>()
+  for cell in [pocket, pocket, pocket + 1] {
+    heard.push(shelter.strike(Drop { cell, amount: 4 }).tone.timbre)
+  }
+
+  expect heard == [:bright, :soft, :bright]
+}
+
 test "the drumming softens as puddles gather" {
   var shelter = Shelter { ..Shelter(1), weather: Weather { rain: 70 } }
   expect percent_that_are(:soft, shelter.run(1)) < 3
