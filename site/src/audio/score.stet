@@ -4,8 +4,11 @@ import ../rules/buckets { Bucket, bucket_count, cell_above }
 import ../rules/flow { ticks_per_second }
 import ../rules/grid { Cell, place_of }
 import ../rules/numbers { mix }
+import ../rules/ropes { Percent }
 import ../rules/shelter { Happenings, Impact, Shelter }
-import ../rules/weather { Weather }
+import ../rules/tone { Tone, tone_for, tones_compare }
+import ../rules/water { Milliliters }
+import ../rules/weather { Drop, Weather }
 import ./voice { Partial, Sound }
 
 // A stream is hundreds of drips a second, so a bucket rests for a moment after each note.
@@ -15,8 +18,13 @@ pub fn Score.new() -> Score { Score {} }
 
 // Call this once for each tick.
 pub fn Score.sounds_of(edit self, happenings: Happenings, shelter: Shelter) -> List<Sound> {
-  // Every drop on the awning gets a sound of its own.
+  // Every drop on the awning gets a sound of its own, and every sound begins within the tick.
   claim result.size >= happenings.impacts.size
+  claim every i, impact in happenings.impacts {
+    identical(Sound { ..result[i], delay_seconds: 0.0 }, raindrop(impact))
+  }
+
+  claim every sound in result { 0.0 <= sound.delay_seconds <= 0.017 }
 
   var sounds = happenings.impacts.map(impact => raindrop(impact))
   for bucket in Bucket.all { sounds.extend(@ring(bucket, happenings, shelter)) }
@@ -34,6 +42,8 @@ fn pan_of(cell: Cell) -> F64 { mix(0.1, 0.9, place_of(cell).across) }
 
 // The tone decides what kind of sound a drop makes. A fat drop is just louder, and a little lower.
 fn raindrop(impact: Impact) -> Sound {
+  claim result.splash.hertz == F64(impact.tone.splash_hertz)
+
   (tone, size) = (impact.tone, F64(impact.drop.amount))
   level = 0.019 * size.pow(0.7) * F64(tone.loudness) / 100.0
   Sound {
@@ -47,6 +57,33 @@ fn raindrop(impact: Impact) -> Sound {
     glide: if tone.timbre == :soft { 1.6 } else { 0.86 },
     splash: Partial { hertz: F64(tone.splash_hertz), level: 2.1 * level, seconds: 0.007 },
   }
+}
+
+// What the tones promise is still true of the sounds that are played for them.
+pub proof fn raindrops_keep_their_tones(drop: Drop, tone: Tone, other_tone: Tone) {
+  // `tone_for` claims this of every tone.
+  require 60 <= tone.body_hertz <= 1000 and 60 <= other_tone.body_hertz <= 1000
+
+  spec sound = raindrop(Impact { drop, tone })
+  spec other = raindrop(Impact { drop, tone: other_tone })
+  claim 0.75 * F64(tone.body_hertz) <= sound.ring.hertz <= 1.1 * F64(tone.body_hertz)
+  claim if tone.body_hertz > other_tone.body_hertz { sound.ring.hertz > other.ring.hertz }
+}
+
+pub proof fn tension_raises_the_pitch(
+  drop: Drop,
+  depth: Milliliters,
+  less: Percent,
+  more: Percent,
+) {
+  require less < more
+
+  spec slacker = raindrop(Impact { drop, tone: tone_for(less, depth) })
+  spec tauter = raindrop(Impact { drop, tone: tone_for(more, depth) })
+  claim tauter.ring.hertz > slacker.ring.hertz and tauter.splash.hertz > slacker.splash.hertz
+
+  tones_compare(more, depth, less, depth)
+  raindrops_keep_their_tones(drop, tone_for(more, depth), tone_for(less, depth))
 }
 
 fn Score.ring(edit self, bucket: Bucket, happenings: Happenings, shelter: Shelter) -> List<Sound> {

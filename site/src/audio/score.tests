@@ -5,6 +5,7 @@ import ../rules/tone { tone_for }
 import ../rules/weather { Drop }
 import ./listening { alone, brightness_of, loudness_of, peak_of, rate, record }
 import ./synth { Cue, Synth }
+import ./voice { Partial }
 
 fn drop_on(tension: Percent, depth: Size, cell: Cell = 24) -> Sound {
   raindrop(Impact { drop: Drop { cell, amount: 8 }, tone: tone_for(tension, depth) })
@@ -15,6 +16,49 @@ test "the samples are bright on taut cloth, dull on slack cloth and soft on wate
   expect brightness_of(taut) > 3.0 * brightness_of(slack)
   expect brightness_of(taut) > 3.0 * brightness_of(wet)
   expect loudness_of(wet) < 0.6 * loudness_of(slack) and peak_of(wet) < 0.3 * peak_of(taut)
+}
+
+// The samples of a drop's body, without the splash that would hide its pitch.
+fn body_of(sound: Sound) -> List<F64> { alone([Sound { ..sound, splash: Partial {} }]) }
+
+test "the body of a drop is heard higher as the tension rises, wet or dry" {
+  depth = each(0, 23, 150)
+  pitches = [0, 25, 49, 50, 75, 100].map(tension => brightness_of(body_of(drop_on(tension, depth))))
+  for i in 1..pitches.size { expect pitches[i] > pitches[i - 1] }
+}
+
+// The prover can't follow the power in a drop's level, so this tries every case.
+test "more water is never played louder, and a puddle is quieter than any cloth" {
+  drop = Drop { cell: 0, amount: each(4..23) }
+  var quietest_on_cloth = 1.0, loudest_on_water = 0.0
+  for tension in 0..=100 {
+    levels = List.filled_by(402, depth => {
+      sound = raindrop(Impact { drop, tone: tone_for(tension, depth) })
+      sound.ring.level + sound.splash.level
+    })
+
+    expect levels[401] > 0.02
+    for depth in 1..levels.size { expect levels[depth] <= levels[depth - 1] }
+    quietest_on_cloth = min(quietest_on_cloth, levels[23])
+    loudest_on_water = max(loudest_on_water, levels[24])
+  }
+
+  expect loudest_on_water < quietest_on_cloth
+}
+
+test "a fatter drop is louder, and less than a semitone lower for each milliliter" {
+  (amount, tone) = (each(4..22), tone_for(60, 0))
+  thin = raindrop(Impact { drop: Drop { cell: 0, amount }, tone })
+  fat = raindrop(Impact { drop: Drop { cell: 0, amount: amount + 1 }, tone })
+  expect fat.ring.level > thin.ring.level and fat.splash.level > thin.splash.level
+  expect 0.95 * thin.ring.hertz < fat.ring.hertz < thin.ring.hertz
+}
+
+test "a drop's pitch falls on cloth, and rises in a puddle" {
+  (depth, does_rise) = each((0, false), (150, true))
+  samples = body_of(drop_on(100, depth))
+  (early, late) = (brightness_of(samples[..960]), brightness_of(samples[960..1_920]))
+  expect if does_rise { late > 1.1 * early } else { late < 0.97 * early }
 }
 
 test "a drop on the left of the awning is heard on the left" {

@@ -3,10 +3,13 @@ import random { Rng }
 import ./flow { ticks_per_second }
 import ./grid { Cell, cell_count, columns }
 import ./ropes { Percent }
-import ./water { Milliliters }
 
 pub data Weather { rain: Percent = 40, wind: Percent = 25 }
-pub data Drop { cell: Cell, amount: Milliliters }
+
+// In milliliters. A drop is played lower the fatter it is, so one that's far larger would have no
+// pitch left.
+pub type DropSize = Int where 4 <= it <= 22
+pub data Drop { cell: Cell, amount: DropSize }
 
 pub table rain_name(rain: Percent) -> Str {
   0       => "Stopped"
@@ -42,6 +45,9 @@ pub fn Weather.billows(self, tick: Int) -> List<F64> {
 const chances = 24
 
 pub fn Weather.drops(self, tick: Int, edit rng: Rng) -> List<Drop> {
+  // So every drop lands on the awning, and is a DropSize.
+  claim never panics
+
   flurry = 1.0 + @gust(tick) - 0.55 * F64(@wind) / 100.0
   likelihood = @drops_per_second() * flurry / F64(ticks_per_second * chances)
   var drops = List<Drop>()
