@@ -8,8 +8,11 @@ import ./voice { Sound, Voice }
 const most_voices = 128
 const faintest_level = 0.0004
 
-// What to play next. `volume` is from 0 to 1.
-pub data Cue { sounds: List<Sound>, hiss: F64, volume: F64 }
+// The volume can only turn the limiter's output down.
+pub type Volume = F64 where 0.0 <= it <= 1.0
+
+// What to play next.
+pub data Cue { sounds: List<Sound>, hiss: F64, volume: Volume }
 
 pub type Synth {
   rate: F64,
@@ -19,8 +22,8 @@ pub type Synth {
   echoes: [Echo; 2],
   limiter: Limiter,
   hiss_level: F64 = 0.0,
-  wanted_volume: F64 = 0.0,
-  volume: F64 = 0.0,
+  wanted_volume: Volume = 0.0,
+  volume: Volume = 0.0,
   peak: F64 = 0.0,
   // This is kept from block to block, so that the audio thread needn't allocate it.
   mixed: List<F64> = [],
@@ -78,11 +81,25 @@ fn Synth.add_street(edit self) {
 
 // The volume comes after the limiter, so turning it down lowers the loudest moments too.
 fn Synth.set_level(edit self) {
-  for left in 0..@mixed.size - 1 by 2 {
-    @volume += (@wanted_volume - @volume).clamp(-0.0005, 0.0005)
-    gain = @volume * @limiter.gain(@mixed[left], @mixed[left + 1])
-    @mixed[left] *= gain
-    @mixed[left + 1] *= gain
-    @peak = max(@peak, max(@mixed[left].abs(), @mixed[left + 1].abs()))
+  claim @mixed.size == old @mixed.size
+
+  // Nothing is left for `made_safe` to clip.
+  claim every i in 0..@mixed.size / 2 * 2 {
+    if (old @mixed[i]).abs() <= 1e6 { @mixed[i].abs() <= 0.451 }
+  }
+
+  for frame in 0..@mixed.size / 2 {
+    invariant every i in 0..2 * frame {
+      if (old @mixed[i]).abs() <= 1e6 { @mixed[i].abs() <= 0.451 }
+    }
+
+    invariant every i in 2 * frame..@mixed.size { identical(@mixed[i], old @mixed[i]) }
+
+    (left, right) = (2 * frame, 2 * frame + 1)
+    @volume = @wanted_volume.clamp(@volume - 0.0005, @volume + 0.0005)
+    gain = @limiter.gain(@mixed[left], @mixed[right])
+    @mixed[left] = @mixed[left] * gain * @volume
+    @mixed[right] = @mixed[right] * gain * @volume
+    @peak = max(@peak, max(@mixed[left].abs(), @mixed[right].abs()))
   }
 }
