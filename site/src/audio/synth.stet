@@ -38,17 +38,38 @@ pub fn Synth.new(rate: F64) -> Synth {
   }
 }
 
+// Whether none of the wanted voices was left out in favor of a fainter one.
+spec fn are_loudest(kept: [Voice], wanted: [Voice]) -> Bool {
+  if every voice in wanted { not voice.level().is_nan() } {
+    every voice in wanted {
+      any other in kept { identical(other, voice) }
+        or every other in kept { other.level() >= voice.level() }
+    }
+  }
+}
+
 // Returns the loudest sample since the last cue.
 pub fn Synth.play(edit self, cue: Cue) -> F64 {
+  spec wanted = old @voices + cue.sounds.map(sound => Voice(sound, old @rate))
+
+  // Every sound is played if there's room, and otherwise it's the faintest that are left out.
+  claim if wanted.size <= 128 { identical(@voices, wanted) } else { @voices.size == 128 }
+  claim are_loudest(@voices, wanted)
+
   @hiss_level = cue.hiss
   @wanted_volume = cue.volume
   for sound in cue.sounds { @voices.push(Voice(sound, @rate)) }
-  if @voices.size > most_voices {
-    @voices.sort_with((a, b) => a.level() > b.level())
-    @voices.truncate(most_voices)
-  }
+  prove identical(@voices, wanted)
+  if @voices.size > most_voices { keep_loudest(edit @voices) }
 
   replace(edit @peak, 0.0)
+}
+
+fn keep_loudest(edit voices: List<Voice>) {
+  claim voices.size == min(old voices.size, most_voices) and are_loudest(voices, old voices)
+
+  voices.sort_with((a, b) => a.level() > b.level())
+  voices.truncate(most_voices)
 }
 
 // Writes the next block of samples, where left and right alternate.

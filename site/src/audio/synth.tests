@@ -1,3 +1,6 @@
+import ../rules/shelter { Shelter }
+import ../rules/weather { Weather }
+import ./score { Score, thump }
 import ./listening { alone, brightness_of, loudness_of, peak_of, rate, record }
 import ./voice { Partial }
 
@@ -58,4 +61,38 @@ test "a bright splash dies away at any sample rate" {
   _ = synth.play(Cue { sounds: [splash], hiss: 0.0, volume: 1.0 })
   expect 0.001 < peak_of(record(edit synth, 96_000)) < 0.3
   expect synth.voices.is_empty() and loudness_of(record(edit synth, 128)) < 1e-5
+}
+
+test "a loud ring or splash is heard over any number of faint sounds, wherever it comes" {
+  loud = each(chime, Sound { splash: Partial { hertz: 3_000.0, level: 0.4, seconds: 0.3 } })
+  faint = Sound { pan: 0.0, ring: Partial { level: 0.001, seconds: 0.3 } }
+  var sounds = List.filled(300, faint)
+  sounds.insert(each(0, 150, 300), Sound { ..loud, pan: 1.0 })
+  expect peak_of(alone(sounds, ear: 1)) > 0.19
+}
+
+test "a downpour and a busy broom fill the synthesizer, but crowd out no drop before it sounds" {
+  set_time_limit(120s)
+
+  // A hidden tab sends three ticks at a time.
+  ticks_per_cue = each(1, 3)
+  var shelter = Shelter.after_rain(1), score = Score(), synth = Synth(rate), most_at_once = 0
+  shelter.weather = Weather { rain: 100, wind: 100 }
+  for _ in 0..900 / ticks_per_cue {
+    var sounds = List<Sound>(), drops = List<Sound>()
+    for _ in 0..ticks_per_cue {
+      happenings = shelter.tick()
+      latest = score.sounds_of(happenings, shelter)
+      drops.extend(latest[..happenings.impacts.size])
+      sounds.extend(latest)
+      if shelter.ticks % 4 == 0 { sounds.push(thump(shelter)) }
+    }
+
+    _ = synth.play_aloud(sounds)
+    expect drops.all(drop => synth.voices.has(Voice(drop, rate)))
+    most_at_once = max(most_at_once, synth.voices.size)
+    _ = record(edit synth, 800 * ticks_per_cue)
+  }
+
+  expect most_at_once == 128
 }
