@@ -31,6 +31,7 @@ pub fn Hiss.next(edit self, level: F64, edit noise: Noise) -> F64 {
 
 // A loop of sound that comes round quieter and duller each time.
 type Loop { samples: List<F64>, position: Size = 0, dulled: F64 = 0.0 }
+  claim @position < @samples.size
 
 // One ear's echo.
 pub type Echo { loops: List<Loop> }

@@ -1,4 +1,5 @@
-// Makes every sample that the page plays. It runs on the browser's audio thread.
+// Makes every sample that the page plays. It runs on the browser's audio thread, where a panic
+// would end the sound.
 import ./ambience { Echo, Hiss }
 import ./limiter { Limiter, made_safe }
 import ./noise { Noise }
@@ -30,6 +31,8 @@ pub type Synth {
 }
 
 pub fn Synth.new(rate: F64) -> Synth {
+  claim never panics
+
   Synth {
     rate,
     hisses: [Hiss(rate), Hiss(rate)],
@@ -55,6 +58,7 @@ pub fn Synth.play(edit self, cue: Cue) -> F64 {
   // Every sound is played if there's room, and otherwise it's the faintest that are left out.
   claim if wanted.size <= 128 { identical(@voices, wanted) } else { @voices.size == 128 }
   claim are_loudest(@voices, wanted)
+  claim never panics
 
   @hiss_level = cue.hiss
   @wanted_volume = cue.volume
@@ -76,6 +80,7 @@ fn keep_loudest(edit voices: List<Voice>) {
 pub fn Synth.fill(edit self, edit block: [F32]) {
   // Whatever has been played, every sample is a number, and is within half of full scale.
   claim every sample in block { -0.5 <= sample <= 0.5 }
+  claim never panics
 
   if @mixed.size != block.size { @mixed = List.filled(block.size, 0.0) }
   @mix_voices()
