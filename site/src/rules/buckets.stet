@@ -51,6 +51,9 @@ pub fn Lineup.has_room(self, bucket: Bucket, spot: Spot) -> Bool {
 
 // A bucket stays where it is if another is in the way.
 pub fn Lineup.move(edit self, bucket: Bucket, spot: Spot) {
+  claim @spot_of(bucket) == if old @has_room(bucket, spot) { spot } else { old @spot_of(bucket) }
+  claim every other: Bucket { other == bucket or @spot_of(other) == old @spot_of(other) }
+
   if @has_room(bucket, spot) { @spots[Int(bucket)] = spot }
 }
 
@@ -66,6 +69,14 @@ pub fn Lineup.nudge(edit self, bucket: Bucket, is_rightward: Bool) {
 }
 
 pub fn Lineup.bucket_below(self, cell: Cell) -> Bucket? {
+  // A bucket catches all that falls within three cells of it, so no other takes its drips.
+  claim every bucket: Bucket {
+    middle = cell_above(@spot_of(bucket))
+    is_near =
+      -3 <= column_of(cell) - column_of(middle) <= 3 and -3 <= row_of(cell) - row_of(middle) <= 3
+    (result == bucket) == is_near
+  }
+
   Bucket.all.first_where(bucket => cells_between(cell, cell_above(@spot_of(bucket))) <= reach)
 }
 

@@ -73,12 +73,25 @@ spec fn have_own_tones(impacts: [Impact], cloth: Cloth, depths: [Milliliters]) -
   }
 }
 
+// Whether the buckets and the ground have gained just what these drips brought.
+spec fn have_landed(landings: [Landing], before: Water, after: Water) -> Bool {
+  landed = landings.sum(landing => landing.amount)
+  after.off_awning() == before.off_awning() + landed and every bucket: Bucket {
+    poured = landings.sum(landing => if landing.bucket == bucket { landing.amount } else { 0 })
+    after.held_by(bucket) == min(before.held_by(bucket) + poured, bucket.capacity)
+  }
+}
+
 pub fn Shelter.tick(edit self) -> Happenings {
   // The drops that are heard are exactly the drops that are counted.
   claim @water.fallen == old @water.fallen + result.impacts.sum(impact => impact.drop.amount)
 
   // Each one sounds of the cloth and the water that it meets.
   claim have_own_tones(result.impacts, @cloth, @water.cells)
+
+  // Each bucket gets the drips that come down on it, until it's full, and the ground gets the rest.
+  claim every landing in result.landings { landing.bucket == @lineup.bucket_below(landing.cell) }
+  claim have_landed(result.landings, old @water, @water)
 
   @ticks += 1
   @ropes.tick()
@@ -129,6 +142,8 @@ fn Shelter.shed_drips(edit self) {
 // A drip goes into whichever bucket is below it when it lands, so one can be caught in mid-air.
 fn Shelter.land_drips(edit self) -> List<Landing> {
   claim @water.fallen == old @water.fallen
+  claim every landing in result { landing.bucket == @lineup.bucket_below(landing.cell) }
+  claim have_landed(result, old @water, @water)
 
   var landings = List<Landing>()
   while @water.drips.first() is some(drip) and @ticks - drip.left_at_tick >= falling_ticks {
@@ -140,6 +155,14 @@ fn Shelter.land_drips(edit self) -> List<Landing> {
   landings
 }
 
-pub fn Shelter.tip_out(edit self, bucket: Bucket) { @water.tip_out(bucket) }
+pub fn Shelter.tip_out(edit self, bucket: Bucket) {
+  claim @water.held_by(bucket) == 0 and @water.fallen == old @water.fallen
+  claim @water.on_ground == old @water.on_ground + old @water.held_by(bucket)
+  claim every other: Bucket {
+    other == bucket or @water.held_by(other) == old @water.held_by(other)
+  }
+
+  @water.tip_out(bucket)
+}
 
 pub fn Shelter.note_of(self, bucket: Bucket) -> Note { bucket.note(@water.held_by(bucket)) }

@@ -34,6 +34,8 @@ pub fn Water.new() -> Water {
 
 pub fn Water.held_by(self, bucket: Bucket) -> Milliliters { @buckets[Int(bucket)] }
 
+pub spec fn Water.off_awning(self) -> Int { @buckets.sum() + @on_ground }
+
 // The figures that the page shows.
 pub data Tally { fallen: Int, on_awning: Int, in_buckets: Int, on_ground: Int }
 
