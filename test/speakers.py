@@ -1,0 +1,121 @@
+#!/usr/bin/env -S python3 -B
+"""Listens to what the built page sends to the speakers.
+
+A page test's audio thread makes no samples, so this is the only test of output.stet and the level
+meter. It runs in real time, and so waits for each thing to happen, and not for a set while.
+"""
+import os
+import pathlib
+import time
+
+from support import chromium
+
+# A shower's drops peak above this, and its hiss alone doesn't.
+AUDIBLE = 0.08
+
+# Anything louder didn't come through the limiter, or came through two of them.
+LIMIT = 0.451
+
+PATIENCE_SECONDS = 30
+
+
+def wait_until(what, condition):
+    deadline = time.monotonic() + PATIENCE_SECONDS
+    while not condition():
+        assert time.monotonic() < deadline, f"gave up waiting until {what}"
+        time.sleep(0.05)
+    print("ok:", what)
+
+
+def expect_for(seconds, what, condition):
+    deadline = time.monotonic() + seconds
+    while time.monotonic() < deadline:
+        assert condition(), f"expected that {what}"
+        time.sleep(0.05)
+    print("ok:", what)
+
+
+class Page:
+    def __init__(self, tab):
+        self.tab = tab
+        wiretap = (pathlib.Path(__file__).parent / "support/wiretap.js").read_text()
+        tab.call("Page.addScriptToEvaluateOnNewDocument", source=wiretap)
+        tab.call("Page.navigate", url=chromium.serve(os.environ["SITE"]))
+        wait_until("the page is open", lambda: tab.evaluate("!!document.querySelector('.switch')"))
+
+    def press(self, label):
+        button = "document.querySelector('.switch button')"
+        assert self.tab.evaluate(f"{button}.textContent") == label, f"there's no {label} button"
+        self.tab.evaluate(f"{button}.click()", is_gesture=True)
+
+    def slide(self, label, value):
+        self.tab.evaluate(f"""{{
+            const slider = document.querySelector('[aria-label="{label}"]');
+            slider.value = {value};
+            slider.dispatchEvent(new Event('input', {{ bubbles: true }}));
+        }}""")
+
+    def meter(self):
+        return int(self.tab.evaluate("document.querySelector('[role=meter]').ariaValueNow"))
+
+    def peaks(self):
+        """Each ear's latest peak. Whatever a step is listening for, they have to be safe."""
+        peaks = self.tab.evaluate("wiretap.peaks()")
+        assert all(peak <= LIMIT for peak in peaks), f"the speakers got {peaks}"
+        return peaks
+
+    def is_heard(self):
+        return min(self.peaks()) > AUDIBLE
+
+    def is_in_stereo(self):
+        # The ears are read a moment apart, so even the same sound can differ once.
+        return all(left != right for left, right in (self.peaks() for _ in range(5)))
+
+    def is_silent(self):
+        return self.peaks() == [0, 0]
+
+
+def listen_and_mute(page):
+    expect_for(1, "it's silent at first", page.is_silent)
+    page.press("Listen")
+    wait_until("the rain is heard", page.is_heard)
+    wait_until("it's in stereo", page.is_in_stereo)
+    wait_until("the meter moves", lambda: page.meter() > 10)
+    page.press("Mute")
+    wait_until("Mute silences it", page.is_silent)
+    expect_for(1, "it stays silent", lambda: page.is_silent() and page.meter() == 0)
+    page.press("Listen")
+    wait_until("the rain is heard again", page.is_heard)
+
+
+def take_a_phone_call(page):
+    page.tab.evaluate("wiretap.suspend()")
+    wait_until("the browser has suspended the sound", page.is_silent)
+    for event in ["keydown", "keyup"]:
+        key = f"new KeyboardEvent('{event}', {{ key: ' ', bubbles: true }})"
+        page.tab.evaluate(f"document.querySelector('.reach').dispatchEvent({key})", is_gesture=True)
+    wait_until("a poke brings it back", page.is_heard)
+
+
+def stand_in_a_downpour(page):
+    for slider in ["Rain", "Wind", "Volume"]:
+        page.slide(slider, 100)
+
+    # Each Listen makes a synthesizer, and any that was left playing would add to the level.
+    for pause in [0, 0.01, 0.03, 0.1, 0.3]:
+        page.press("Mute")
+        page.press("Listen")
+        time.sleep(pause)
+
+    wait_until("a downpour is loud", lambda: max(page.peaks()) > 0.3)
+    wait_until("the meter is over half full", lambda: page.meter() > 55)
+    expect_for(8, "it stays safe", lambda: max(page.peaks()) <= LIMIT and page.meter() <= 90)
+    page.slide("Volume", 0)
+    wait_until("a volume of 0 silences it", page.is_silent)
+
+
+with chromium.open_tab() as tab:
+    page = Page(tab)
+    listen_and_mute(page)
+    take_a_phone_call(page)
+    stand_in_a_downpour(page)

@@ -1,0 +1,37 @@
+// Runs before the page, and hands it a tap in place of the speakers. The tap passes everything on,
+// so it hears just what they would, however the page has wired its sound.
+(() => {
+  const speakersOf = Object.getOwnPropertyDescriptor(BaseAudioContext.prototype, "destination").get;
+  const taps = new Map();
+
+  function makeTap(context) {
+    const input = new GainNode(context, { channelCount: 2, channelCountMode: "explicit" });
+    const splitter = input.connect(new ChannelSplitterNode(context, { numberOfOutputs: 2 }));
+    const ears = [0, 1].map(() => new AnalyserNode(context, { fftSize: 16384 }));
+    ears.forEach((ear, channel) => splitter.connect(ear, channel));
+    input.connect(speakersOf.call(context));
+    return { input, ears };
+  }
+
+  Object.defineProperty(BaseAudioContext.prototype, "destination", {
+    get() {
+      if (!taps.has(this)) taps.set(this, makeTap(this));
+      return taps.get(this).input;
+    },
+  });
+
+  // The loudest sample in one ear, over the last third of a second or so.
+  function peakOf(ear) {
+    const samples = new Float32Array(ear.fftSize);
+    if (ear.context.state === "running") ear.getFloatTimeDomainData(samples);
+    return samples.reduce((peak, sample) => Math.max(peak, Math.abs(sample)), 0);
+  }
+
+  const totalIn = ear => [...taps.values()].reduce((sum, tap) => sum + peakOf(tap.ears[ear]), 0);
+
+  window.wiretap = {
+    peaks: () => [0, 1].map(totalIn),
+    // A browser does this for a phone call.
+    suspend: () => Promise.all([...taps.keys()].map(context => context.suspend())),
+  };
+})();
