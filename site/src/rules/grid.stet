@@ -70,3 +70,12 @@ test "a cell is the nearest one to its own place" (cell: Cell) {
 
 expect Place { across: -3.0, out: 7.0 }.nearest_cell() == cell_at(0, 28)
 expect Place { across: 0.0, out: 0.5 }.meters_to(Place { across: 1.0, out: 0.5 }) == 3.0
+
+test "the hem is the 152 cells that lack a neighbor" {
+  hem = List.filled_by(cell_count, cell => cell).filter(cell => is_on_hem(cell))
+  expect hem.size == 152
+  for cell in hem {
+    near = neighbors_of(cell)
+    expect [near.left, near.right, near.back, near.front].has(cell)
+  }
+}

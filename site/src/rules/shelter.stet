@@ -134,6 +134,12 @@ pub fn Shelter.tone_at(self, cell: Cell) -> Tone {
 fn Shelter.shed_drips(edit self) {
   claim @water.fallen == old @water.fallen
 
+  // Water pours off every part of the hem, and never through the cloth.
+  claim every cell: Cell {
+    depth = old @water.cells[cell]
+    @water.cells[cell] == if grid.is_on_hem(cell) and depth >= 9 { 0 } else { depth }
+  }
+
   for cell in 0..cell_count {
     if @water.cells[cell] >= least_drip and grid.is_on_hem(cell) { @water.drip_from(cell, @ticks) }
   }
@@ -144,6 +150,10 @@ fn Shelter.land_drips(edit self) -> List<Landing> {
   claim @water.fallen == old @water.fallen
   claim every landing in result { landing.bucket == @lineup.bucket_below(landing.cell) }
   claim have_landed(result, old @water, @water)
+
+  // The oldest drips land, each below the cell that it left.
+  claim result.size <= old @water.drips.size and @water.drips == (old @water.drips)[result.size..]
+  claim every i, landing in result { landing.cell == (old @water.drips)[i].cell }
 
   var landings = List<Landing>()
   while @water.drips.first() is some(drip) and @ticks - drip.left_at_tick >= falling_ticks {

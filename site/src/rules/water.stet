@@ -72,6 +72,7 @@ pub fn Water.shift(edit self, from: Cell, to: Cell, wanted: Milliliters) {
 // All the water in a cell starts to fall.
 pub fn Water.drip_from(edit self, cell: Cell, tick: Int) {
   claim @fallen == old @fallen and @cells[cell] == 0
+  claim @drips == old @drips + [Drip { cell, amount: old @cells[cell], left_at_tick: tick }]
 
   @drips.push(Drip { cell, amount: @cells[cell], left_at_tick: tick })
   @cells[cell] = 0
