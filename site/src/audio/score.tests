@@ -1,6 +1,6 @@
 import ../rules/grid { cell_at }
 import ../rules/ropes { Percent }
-import ../rules/shelter { Landing }
+import ../rules/shelter { Landing, with_water_in }
 import ../rules/tone { tone_for }
 import ../rules/weather { Drop }
 import ./listening { alone, brightness_of, loudness_of, peak_of, rate, record }
@@ -66,10 +66,63 @@ test "a drop on the left of the awning is heard on the left" {
   expect loudness_of(alone(sounds, ear: 0)) > 3.0 * loudness_of(alone(sounds, ear: 1))
 }
 
-fn ringing_of(shelter: Shelter, bucket: Bucket) -> F64 {
-  drip = Happenings { impacts: [], landings: [Landing { cell: 0, amount: 10, bucket }] }
+fn drip_into(bucket: Bucket?, cell: Cell = 0) -> Happenings {
+  Happenings { impacts: [], landings: [Landing { cell, amount: 10, bucket }] }
+}
+
+fn sounds_for(happenings: Happenings, shelter: Shelter) -> List<Sound> {
   var score = Score()
-  score.sounds_of(drip, shelter)[0].ring.hertz
+  score.sounds_of(happenings, shelter)
+}
+
+fn ringing_of(shelter: Shelter, bucket: Bucket) -> F64 {
+  sounds_for(drip_into(bucket), shelter)[0].ring.hertz
+}
+
+expect sounds_for(Happenings { impacts: [], landings: [] }, with_water_in(:red, 900)).is_empty()
+
+test "each bucket rings the note for its own water, whatever the others hold" {
+  full = Bucket.all[each(0..4)]
+  shelter = with_water_in(full, full.capacity)
+  when_empty = [130.81, 164.81, 220.0, 293.66]
+  when_full = [329.63, 440.0, 587.33, 783.99]
+  for i, bucket in Bucket.all {
+    hertz = if bucket == full { when_full[i] } else { when_empty[i] }
+    expect ringing_of(shelter, bucket).is_near(hertz, 0.01)
+  }
+}
+
+test "a bucket is heard from where it stands" {
+  (spot, pan) = each((0, 0.1), (104, 0.9))
+  var shelter = Shelter(1)
+  shelter.lineup.move(:green, spot)
+  sounds = sounds_for(drip_into(:green), shelter) + slosh(shelter, :green)
+  expect sounds.size > 2 and sounds.all(sound => sound.pan.is_near(pan, 0.001))
+}
+
+test "a stream rings a bucket a few times a second" {
+  var score = Score(), notes = 0
+  shelter = Shelter(1)
+  for _ in 0..600 {
+    sounds = score.sounds_of(drip_into(:green), shelter)
+    notes += sounds.count(sound => sound.ring.hertz.is_near(220.0, 0.01))
+  }
+
+  expect 30 < notes < 90
+}
+
+test "a drip that misses the buckets splashes where it lands, with no note" {
+  [splash] = sounds_for(drip_into(none, cell_at(48, 9)), Shelter(1)) else panic("it's one sound")
+  expect splash.ring.level == 0.0 and splash.splash.level > 0.01 and splash.pan > 0.8
+}
+
+test "a bucket that's tipped out glugs downward, for longer the more it holds" {
+  (short, long) = (slosh(with_water_in(:red, 100), :red), slosh(with_water_in(:red, 9_000), :red))
+  expect 0 < short.size < long.size
+  for i in 1..long.size {
+    expect long[i].ring.hertz < long[i - 1].ring.hertz
+    expect long[i].delay_seconds > long[i - 1].delay_seconds
+  }
 }
 
 test "a bucket rings a higher note once it's full" {

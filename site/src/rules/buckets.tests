@@ -31,3 +31,11 @@ expect Bucket.red.note(8_000).label() == "G3"
 expect Bucket.red.note(16_000).label() == "E4"
 expect Bucket.white.note(4_000).label() == "A4"
 expect Bucket.white.note(4_000).hertz().is_near(440.0, 0.01)
+
+test "every step that a bucket can reach has its own name and pitch" {
+  lowest = [("C", 130.81), ("D", 146.83), ("E", 164.81), ("G", 196.0), ("A", 220.0)]
+  note = Note { step: each(0..=13) }
+  (letter, hertz) = lowest[note.step % 5]
+  (octave, times) = [(3, 1.0), (4, 2.0), (5, 4.0)][note.step / 5]
+  expect note.label() == "{letter}{octave}" and note.hertz().is_near(times * hertz, 0.02)
+}

@@ -175,4 +175,8 @@ pub fn Shelter.tip_out(edit self, bucket: Bucket) {
   @water.tip_out(bucket)
 }
 
-pub fn Shelter.note_of(self, bucket: Bucket) -> Note { bucket.note(@water.held_by(bucket)) }
+pub fn Shelter.note_of(self, bucket: Bucket) -> Note {
+  claim never panics
+
+  bucket.note(@water.held_by(bucket))
+}

@@ -17,6 +17,15 @@ fn calm() -> Shelter {
   Shelter { ..Shelter(1), weather: Weather { rain: 0, wind: 0 } }
 }
 
+// A dry awning, and this much in one bucket.
+pub fn with_water_in(bucket: Bucket, amount: Milliliters) -> Shelter {
+  var shelter = calm()
+  shelter.water.rain_on(0, amount)
+  shelter.water.drip_from(0, 0)
+  shelter.water.land_drip(bucket)
+  shelter
+}
+
 const pocket = cell_at(24, 9)
 
 fn with_puddle() -> Shelter {
