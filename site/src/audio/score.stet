@@ -43,6 +43,7 @@ fn pan_of(cell: Cell) -> F64 { mix(0.1, 0.9, place_of(cell).across) }
 // The tone decides what kind of sound a drop makes. A fat drop is just louder, and a little lower.
 fn raindrop(impact: Impact) -> Sound {
   claim result.splash.hertz == F64(impact.tone.splash_hertz)
+  claim result.ring.seconds == F64(impact.tone.ring_ms) / 1000.0
 
   (tone, size) = (impact.tone, F64(impact.drop.amount))
   level = 0.019 * size.pow(0.7) * F64(tone.loudness) / 100.0

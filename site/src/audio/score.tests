@@ -1,5 +1,5 @@
 import ../rules/grid { cell_at }
-import ../rules/ropes { Percent }
+import ../rules/ropes { Percent, Ropes }
 import ../rules/shelter { Landing, with_water_in }
 import ../rules/tone { tone_for }
 import ../rules/weather { Drop }
@@ -59,6 +59,14 @@ test "a drop's pitch falls on cloth, and rises in a puddle" {
   samples = body_of(drop_on(100, depth))
   (early, late) = (brightness_of(samples[..960]), brightness_of(samples[960..1_920]))
   expect if does_rise { late > 1.1 * early } else { late < 0.97 * early }
+}
+
+test "the broom's thump is higher on tighter cloth" {
+  var shelter = Shelter(1)
+  slack = thump(shelter)
+  shelter.ropes = Ropes(100)
+  _ = shelter.tick()
+  expect thump(shelter).ring.hertz > slack.ring.hertz + 20.0
 }
 
 test "a drop on the left of the awning is heard on the left" {

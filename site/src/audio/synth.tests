@@ -17,6 +17,31 @@ test "a sound comes from its own side, after its own delay" {
   expect peak_of(right[..4_800]) < 1e-6 and peak_of(right[4_800..4_900]) > 0.19
 }
 
+test "a sound is the same in a browser's small blocks as in one long one" {
+  var whole = Synth(rate)
+  _ = whole.play_aloud([Sound { ..chime, delay_seconds: 0.01, glide: 1.5 }])
+  var pieces = copy whole, joined = List<F64>()
+  for _ in 0..75 { joined.extend(record(edit pieces, 128)) }
+  expect peak_of(joined) > 0.1
+  for i, sample in record(edit whole, 75 * 128) { expect sample.is_near(joined[i], 1e-6) }
+}
+
+test "a sound rings on until it's too faint to hear" {
+  var synth = Synth(rate)
+  _ = synth.play_aloud([chime])
+
+  // After 1.5 s it has fallen to 0.2 / e^5, which is about 0.001 in each ear.
+  _ = record(edit synth, 72_000)
+  expect synth.voices.size == 1 and peak_of(record(edit synth, 480)).is_near(0.001, 0.0005)
+}
+
+test "the street's hiss is played, and is limited along with the rest" {
+  (hiss, least, most) = each((0.02, 0.01, 0.2), (50.0, 0.4, 0.451))
+  var synth = Synth(rate)
+  _ = synth.play(Cue { sounds: [], hiss, volume: 1.0 })
+  expect least < peak_of(record(edit synth, 48_000, each(0, 1))) < most
+}
+
 test "a thousand sounds at once are turned down, and not clipped" {
   samples = alone(List.filled(1_000, chime))
   expect 0.4 < peak_of(samples) < 0.451
@@ -85,7 +110,7 @@ test "a downpour and a busy broom fill the synthesizer, but crowd out no drop be
       latest = score.sounds_of(happenings, shelter)
       drops.extend(latest[..happenings.impacts.size])
       sounds.extend(latest)
-      if shelter.ticks % 4 == 0 { sounds.push(thump(shelter)) }
+      if shelter.ticks % 2 == 0 { sounds.push(thump(shelter)) }
     }
 
     _ = synth.play_aloud(sounds)
