@@ -1,4 +1,4 @@
-import test_tabs { wait }
+import test_tabs { css, wait }
 import ./testing { SilentOutput, open }
 
 with test_tabs, Output = SilentOutput {}
@@ -65,4 +65,38 @@ test "the rain can still be heard from a hidden tab, at the same pace" {
 
   // A shower has 68 drops a second, and their splashes all last 7 ms.
   expect 170 < sounds_in(3s).count(sound => sound.splash.seconds == 0.007) < 240
+}
+
+// Only a raindrop's splash lasts 7 ms.
+fn raindrops_among(sounds: [Sound]) -> List<Sound> {
+  sounds.filter(sound => sound.splash.seconds == 0.007)
+}
+
+test "each drop that the page counts is sent to the synthesizer once, with its own timbre" {
+  tab = open()
+  tab.type("Rain", "0")
+  tab.click("Listen")
+  wait(4s)
+  cues = cues_during(() => {
+    tab.type("Rain", "100")
+    wait(1s)
+    tab.type("Rain", "0")
+    wait(1s)
+  })
+
+  drops = raindrops_among(cues.flat_map(cue => cue.sounds))
+  bright = drops.count(drop => drop.splash.hertz > 2000.0)
+  soft = drops.count(drop => drop.glide > 1.0)
+  counts = [bright, drops.size - bright - soft, soft]
+  expect counts.all(count => count > 10)
+  expect tab.texts(css(".drumming dd")) == counts.map(count => "{count}")
+}
+
+test "the drops of a slow frame are spread over its fifth of a second" {
+  tab = open()
+  tab.type("Rain", "100")
+  tab.click("Listen")
+  delays = raindrops_among(sounds_in(1s)).map(drop => drop.delay_seconds)
+  expect delays.all(delay => 0.0 <= delay < 0.22)
+  expect delays.size / 3 < delays.count(delay => delay > 0.1) < 2 * delays.size / 3
 }
