@@ -26,7 +26,7 @@ pub fn Limiter.gain(edit self, left: F64, right: F64) -> F64 {
   peak = faded.max_ignoring_nan(left.abs()).max_ignoring_nan(right.abs())
   @recent_peak = min(peak, highest_peak)
   proof stays_at_knee(left, @recent_peak)
-  proof stays_at_knee(right, @recent_peak)
+  proof stays_at_knee(right, @recent_peak)  // Both ears share one peak, and so one gain.
   knee / @recent_peak
 }
 

@@ -83,7 +83,6 @@ pub proof fn tension_raises_the_pitch(
   spec tauter = raindrop(Impact { drop, tone: tone_for(more, depth) })
   claim tauter.ring.hertz > slacker.ring.hertz and tauter.splash.hertz > slacker.splash.hertz
 
-  tones_compare(more, depth, less, depth)
   raindrops_keep_their_tones(drop, tone_for(more, depth), tone_for(less, depth))
 }
 
