@@ -15,31 +15,39 @@ Try letting out all four ropes in a downpour, waiting half a minute, and then ha
 
 ## The rules that it keeps
 
-**Every drop is on the awning, in a bucket or on the ground** (site/src/rules/water.stet).
+**Every drop is on the awning, in a bucket or on the ground** (water.stet and shelter.stet, in site/src/rules).
 
 - Proved: those three amounts always add up to all that has fallen, to the milliliter. None is negative, and no bucket holds more than its capacity. In each tick the total grows by exactly the drops that struck the cloth.
-- Only tested: which way the water runs, which bucket is below a drip, and that the page prints the right figures.
-- Water that's falling from the hem counts as the awning's for the half second until it lands. The puddles that the page opens with are counted. The rain in the street, and its hiss, are scenery and aren't.
+- Proved: a drip that lands within three cells of a bucket goes into that bucket until it's full, and the ground gets the rest. Tipping out a bucket moves just its water to the ground.
+- Only tested: which way the water runs, that a drip lands after half a second, and that the page prints the right figures.
+- Water that's falling from the hem counts as the awning's until it lands. The puddles that the page opens with are counted. The rain in the street, and its hiss, are scenery and aren't.
 
-**Each impact's sound is chosen from the tension and the depth where it lands** (site/src/rules/tone.stet).
+**Each impact's sound is chosen from the tension and the depth where it lands** (site/src/rules/tone.stet and site/src/audio/score.stet).
 
-- Proved: a drop's tone is the one for the cell that it strikes, as that cell was just before. It's soft on about 6 mm of water or more, and otherwise bright from 50% tension and dull below that. A bright drop's splash is at least 1 kHz above any other kind's, and a soft tone is quieter than any tone on cloth. At the same depth, more tension raises the pitch. At the same tension, more water is never louder.
-- Only tested: working out the tension, and turning a tone into samples that measure as bright, dull or soft. A fat drop is also played louder and a little lower.
+- Proved: in every tick, each drop's tone is the one for the cell that it strikes, as that cell was just before. It's soft on about 6 mm of water or more, and otherwise bright from 50% tension and dull below that. A bright drop's splash is at least 1 kHz above any other kind's, and a soft tone is quieter than any tone on cloth. At the same tension, more water never gives a louder tone.
+- Proved: each drop is scored as a sound of its own, with its tone's splash and length, and a pitch within a quarter of its tone's. For the same drop at the same depth, more tension raises that sound's pitch.
+- Proved: the synthesizer takes on every sound that it's sent, up to 128 at once. Beyond that, a sound goes missing only if all that are kept are at least as loud. That supposes that their levels are numbers.
+- Only tested: working out the tension, a sound's level, that the page sends each drop's sound to the synthesizer, and that the samples measure as bright, dull or soft, and at the right pitch. So is that a fat drop is louder and a little lower.
+- Only tested: that a downpour crowds out no new drop, at 60 and at 20 frames a second. A slower page sends more sounds at once, and may lose the faintest.
 
-**Even the heaviest downpour stays under a safe level** (site/src/audio/synth.stet).
+**Even the heaviest downpour stays under a safe level** (synth.stet and limiter.stet, in site/src/audio).
 
-- Proved: whatever the synthesizer is asked to play, every sample that it writes is a number within half of full scale (-6 dBFS).
-- Only tested: that the limiter gets there without clipping, and that a full downpour averages under -18 dBFS.
+- Proved: whatever the synthesizer is asked to play, it never panics, and every sample that it writes is a number within half of full scale (-6 dBFS). That holds because each sample is checked as it's written, and would be clipped.
+- Proved: the limiter and the volume leave both ears within 0.451 of full scale, given any mix of up to a million times full scale.
+- Only tested: that everything goes through the limiter, so that nothing is clipped; that quiet sounds are left alone; and that a full downpour averages under -18 dBFS. Silence would satisfy both proofs, so it's the tests that show that there's any sound.
 - How loud that is in your ears still depends on your device's volume.
 
-It's also proved that no bucket stands in another, and that a bucket's step on the scale never falls as it fills, and rises with each fifth of its capacity. The pitch that's played for a step is only tested, as are the cloth's movement, the picture and the controls.
+It's also proved that no bucket stands in another, and that a bucket's step on the scale never falls as it fills, and rises with each fifth of its capacity. That each bucket plays its own step, at the right pitch, is only tested, as are the cloth's movement, the picture and the controls.
 
-The page tests check what's sent to the synthesizer, but not its connection to the speakers or the level meter, in site/src/output.stet. Those were measured by hand in Chromium, where a full downpour peaked at 0.43 of full scale. No other browser has been tried, and the sound was tuned by measurement and not by ear.
+The proofs stop at the synthesizer's samples, and a page test's audio thread makes none. So test/speakers.py runs the built page in Chromium in real time, and listens to what site/src/output.stet sends to the speakers. It tests that the rain is heard in stereo, that the meter moves, that Mute and a volume of 0 silence it, that a poke brings back suspended sound, and that a downpour stays within 0.451, even after Mute and Listen are pressed in quick turns. It measures levels, and not pitch. No other browser has been tried, and the sound was tuned by measurement and not by ear.
+
+Checked at run time: that the volume which the page sends is from 0 to 1, and the simulation's and the picture's indexes and sums. Those two aren't proved never to panic.
 
 ## The code
 
     stet run --watch    # serves it at http://127.0.0.1:8080, and needs Node 22.15 or later
     stet test           # the page tests need Chromium
+    stet test --scripts # also listens to the built page, which needs Python 3.10 or later
     stet prove
     stet release        # writes the site to site/dist
 
