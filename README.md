@@ -41,7 +41,7 @@ It's also proved that no bucket stands in another, and that a bucket's step on t
 
 The proofs stop at the synthesizer's samples, and a page test's audio thread makes none. So test/speakers.py runs the built page in Chromium in real time, and listens to what site/src/output.stet sends to the speakers. It tests that the rain is heard in stereo, that the meter moves, that Mute and a volume of 0 silence it, that a poke brings back suspended sound, and that a downpour stays within 0.451, even after Mute and Listen are pressed in quick turns. It measures levels, and not pitch. No other browser has been tried, and the sound was tuned by measurement and not by ear.
 
-Checked at run time: that the volume which the page sends is from 0 to 1, and the simulation's and the picture's indexes and sums. Those two aren't proved never to panic.
+Checked at run time: that the page sends a volume from 0 to 1. So are the indexes and sums in the simulation and the picture, which aren't proved never to panic.
 
 ## The code
 

@@ -96,7 +96,7 @@ test "a loud ring or splash is heard over any number of faint sounds, wherever i
   expect peak_of(alone(sounds, ear: 1)) > 0.19
 }
 
-test "a downpour and a busy broom fill the synthesizer, but crowd out no drop before it sounds" {
+test "in a downpour, even a full synthesizer crowds out no drop before it sounds" {
   set_time_limit(120s)
 
   // A hidden tab sends three ticks at a time.
@@ -111,6 +111,9 @@ test "a downpour and a busy broom fill the synthesizer, but crowd out no drop be
       drops.extend(latest[..happenings.impacts.size])
       sounds.extend(latest)
       if shelter.ticks % 2 == 0 { sounds.push(thump(shelter)) }
+
+      // These ring for long enough to fill it, however few buckets the water finds.
+      sounds.push(chime)
     }
 
     _ = synth.play_aloud(sounds)

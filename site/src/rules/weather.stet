@@ -61,3 +61,13 @@ pub fn Weather.drops(self, tick: Int, edit rng: Rng) -> List<Drop> {
 
   drops
 }
+
+test "a minute and a half of downpour reaches every cell, at about 404 drops a second" {
+  downpour = Weather { rain: 100, wind: 0 }
+  var rng = random.new(1), counts = List.filled(cell_count, 0)
+  for tick in 0..90 * 60 {
+    for drop in downpour.drops(tick, edit rng) { counts[drop.cell] += 1 }
+  }
+
+  expect counts.all(count => count > 0) and 395 < counts.sum() / 90 < 413
+}
