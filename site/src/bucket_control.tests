@@ -89,3 +89,12 @@ test "after a drag that's interrupted, a tap still tips the bucket out" {
   tab.tap(green)
   expect label(tab) == "A3 0.0 L"
 }
+
+test "dragging a bucket straight up doesn't tip it out" {
+  tab = with_water()
+  tab.point_at(green, 30.0, 30.0)
+  tab.pointer_down()
+  tab.point_at(green, 32.0, -90.0)
+  tab.pointer_up()
+  expect not label(tab).starts_with("A3")
+}
