@@ -55,6 +55,32 @@ test "dragging a bucket carries its water along, and Enter still tips it out aft
   expect label(tab) == "A3 0.0 L"
 }
 
+test "a press tips a bucket out only if it stays put, whichever way it goes and comes back" {
+  set_time_limit(120s)
+  tab = with_water()
+  for degrees in 0..360 by 15 {
+    for pixels in [8.0, 25.0] {
+      press_and_stray(tab, degrees, pixels)
+      expect not label(tab).starts_with("A3")
+    }
+  }
+
+  press_and_stray(tab, 45, 4.0)
+  expect label(tab) == "A3 0.0 L"
+}
+
+fn press_and_stray(tab: BrowserTab, degrees: Int, pixels: F64) {
+  (box, angle) = (tab.bounding_box(green), F64(degrees).to_radians())
+  tab.point_at(green, 50.0, 30.0)
+  tab.pointer_down()
+  for distance in [pixels, 0.0] {
+    (x, y) = (box.x + 50.0 + distance * angle.cos(), box.y + 30.0 + distance * angle.sin())
+    tab.point_at(css(".scene"), x, y)
+  }
+
+  tab.pointer_up()
+}
+
 test "a bucket that's dropped on another stands beside it" {
   tab = open()
   yellow = "Tip out the yellow bucket"
