@@ -1,6 +1,6 @@
 import page
 import ./picture/pails { pail_at }
-import ./picture/stage { Stage }
+import ./picture/stage { Point, Stage }
 import ./rules/buckets { Bucket, Spot, last_spot }
 import ./state
 
@@ -10,8 +10,10 @@ const percentages = Stage { width: 100.0, height: 100.0 }
 // A press that moves further than this many pixels is a drag, and not a click.
 const least_drag = 6.0
 
-// `grabbed_at` is in pixels across the window, and `stood_at` is a percentage of the stage.
-data Grip { pointer: Int, grabbed_at: F64, stood_at: F64 }
+// `grabbed_at` is in the window, and `stood_at` is a percentage of the stage's width.
+data Grip { pointer: Int, grabbed_at: Point, stood_at: F64 }
+
+fn point_of(event: PointerEvent) -> Point { Point { x: event.client_x, y: event.client_y } }
 
 // A clear button over the painted bucket. A click tips it out, and a drag or an arrow key moves it.
 pub view BucketControl(bucket: Bucket) {
@@ -22,14 +24,14 @@ pub view BucketControl(bucket: Bucket) {
 
   fn grab(event: PointerEvent) {
     if event.button != 0 { return }
-    @grip = Grip { pointer: event.id, grabbed_at: event.client_x, stood_at: @pail.foot.x }
+    @grip = Grip { pointer: event.id, grabbed_at: point_of(event), stood_at: @pail.foot.x }
     @was_dragged = false
   }
 
   fn drag(event: PointerEvent) {
     if @grip is some(grip) and grip.pointer == event.id {
-      moved = event.client_x - grip.grabbed_at
-      if moved.abs() > least_drag { @was_dragged = true }
+      if point_of(event).distance_to(grip.grabbed_at) > least_drag { @was_dragged = true }
+      moved = event.client_x - grip.grabbed_at.x
       picture = page.rect("#picture") else return
       if @was_dragged {
         move_near(bucket, grip.stood_at + 100.0 * moved / picture.width)
