@@ -124,3 +124,22 @@ test "dragging a bucket straight up doesn't tip it out" {
   tab.pointer_up()
   expect not label(tab).starts_with("A3")
 }
+
+const red = "Tip out the red bucket"
+
+// Drags a bucket by its middle, to this many pixels across the window.
+fn carry(tab: BrowserTab, bucket: Str, x: F64) {
+  tab.hover(bucket)
+  tab.pointer_down()
+  tab.point_at(css(".scene"), x, 500.0)
+  tab.pointer_up()
+}
+
+test "a click on a bucket doesn't tip out the one that's behind it" {
+  tab = with_water()
+  for bucket in [red, green] { carry(tab, bucket, 0.0) }
+  tab.point_at(red, 90.0, 60.0)
+  tab.pointer_down()
+  tab.pointer_up()
+  expect tab.texts(css("#bucket-red")) == ["C3 0.0 L"] and not label(tab).starts_with("A3")
+}
