@@ -143,3 +143,35 @@ test "a click on a bucket doesn't tip out the one that's behind it" {
   tab.pointer_up()
   expect tab.texts(css("#bucket-red")) == ["C3 0.0 L"] and not label(tab).starts_with("A3")
 }
+
+// Which of the red and the green bucket is painted at a point, if they're empty.
+fn painted_at(tab: BrowserTab, x: F64, y: F64) -> Bucket? {
+  color = tab.color_at(css("#picture"), x, y)
+  if color.a < 255 { return none }
+  if Int(color.r) > 2 * Int(color.g) { return :red }
+  if color.g > color.r and color.g > color.b { :green } else { none }
+}
+
+test "wherever a bucket shows, it takes the pointer, and its label is on it" {
+  set_time_limit(120s)
+  (near, far) = each((red, green), (green, red))
+  (near_x, far_x) = each((0.0, 0.0), (1280.0, 1120.0), (180.0, 230.0))
+  tab = open()
+  tab.type("Rain", "0")
+  carry(tab, near, near_x)
+  carry(tab, far, far_x)
+  wait(400ms)
+  for bucket in [Bucket.red, Bucket.green] {
+    (button, note) = ("Tip out the {bucket.name} bucket", css("#bucket-{bucket.name} b"))
+    (box, words) = (tab.bounding_box(button), tab.bounding_box(note))
+    expect painted_at(tab, words.x + words.width / 2.0, words.y + words.height / 2.0) == bucket
+    for step in 1..12 {
+      (x, y) = (box.width * F64(step) / 12.0, 0.85 * box.height)
+
+      // An edge could be either's. The step fails if the pointer finds anything else there.
+      if [-3.0, 3.0].all(aside => painted_at(tab, box.x + x + aside, box.y + y) == bucket) {
+        tab.point_at(button, x, y)
+      }
+    }
+  }
+}
