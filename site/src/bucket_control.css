@@ -11,6 +11,16 @@ button {
   white-space: nowrap;
   cursor: grab;
   touch-action: none;
+  pointer-events: none;
+}
+
+/* Only the bucket's tapered shape takes the pointer, since another may show beside its foot. */
+button::before {
+  content: "";
+  position: absolute;
+  inset: 0;
+  clip-path: polygon(0 0, 100% 0, 87% 100%, 13% 100%);
+  pointer-events: auto;
 }
 
 button:active { cursor: grabbing }

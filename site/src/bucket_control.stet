@@ -1,5 +1,5 @@
 import page
-import ./picture/pails { pail_at }
+import ./picture/pails { middle_in_view, nearness_of, pail_at }
 import ./picture/stage { Point, Stage }
 import ./rules/buckets { Bucket, Spot, last_spot }
 import ./state
@@ -20,6 +20,7 @@ pub view BucketControl(bucket: Bucket) {
   var grip: Grip? = none
   var was_dragged = false
   live pail = pail_at(percentages, bucket, state.shelter.lineup.spot_of(bucket))
+  live label_shift = middle_in_view(percentages, state.shelter.lineup, bucket) - @pail.foot.x
   live held = state.shelter.water.held_by(bucket)
 
   fn grab(event: PointerEvent) {
@@ -49,6 +50,7 @@ pub view BucketControl(bucket: Bucket) {
     style.top="{@pail.foot.y}%"
     style.width="{2.0 * @pail.radius}%"
     style.height="{@pail.height}%"
+    style.z-index="{nearness_of(state.shelter.lineup, bucket)}"
     on.pointerdown={grab(event)}
     on.pointermove={drag(event)}
     on.pointerup={@grip = none}
@@ -60,7 +62,7 @@ pub view BucketControl(bucket: Bucket) {
       if is_from_key or not @was_dragged { state.tip_out(bucket) }
     }
   >
-    <span id="bucket-{bucket.name}">
+    <span id="bucket-{bucket.name}" style.translate="{50.0 * @label_shift / @pail.radius}%">
       <b>{state.shelter.note_of(bucket).label()}</b>
       " "
       <small>

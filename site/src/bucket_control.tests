@@ -155,7 +155,7 @@ fn painted_at(tab: BrowserTab, x: F64, y: F64) -> Bucket? {
 test "wherever a bucket shows, it takes the pointer, and its label is on it" {
   set_time_limit(120s)
   (near, far) = each((red, green), (green, red))
-  (near_x, far_x) = each((0.0, 0.0), (1280.0, 1120.0), (180.0, 230.0))
+  (near_x, far_x) = each((0.0, 0.0), (1279.0, 1120.0), (180.0, 230.0))
   tab = open()
   tab.type("Rain", "0")
   carry(tab, near, near_x)

@@ -83,6 +83,8 @@ pub view Scene() {
     <BroomControl/>
     <BroomCaption/>
     for corner in Corner.all { <RopeControl corner={corner}/> }
-    for bucket in Bucket.all { <BucketControl bucket={bucket}/> }
+    <div class="buckets">
+      for bucket in Bucket.all { <BucketControl bucket={bucket}/> }
+    </div>
   </div>
 }

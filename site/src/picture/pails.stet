@@ -1,7 +1,7 @@
 // Paints the buckets, which are thin enough for their water to show through.
 import browser
 import math { pi }
-import ../rules/buckets { Bucket, Spot, cell_above, reach }
+import ../rules/buckets { Bucket, Lineup, Spot, cell_above, reach }
 import ../rules/grid { Place, columns, place_of }
 import ../rules/numbers { mix }
 import ../rules/shelter { Shelter }
@@ -34,12 +34,38 @@ pub fn pail_of(stage: Stage, shelter: Shelter, bucket: Bucket) -> Pail {
   pail_at(stage, bucket, shelter.lineup.spot_of(bucket))
 }
 
+// A bucket hides any that's less near than it.
+pub fn nearness_of(lineup: Lineup, bucket: Bucket) -> Int {
+  grid.rows - grid.row_of(cell_above(lineup.spot_of(bucket)))
+}
+
+// How far across the stage the middle of a bucket is, leaving out what the others hide.
+pub fn middle_in_view(stage: Stage, lineup: Lineup, bucket: Bucket) -> F64 {
+  var (left, right) = pail_at(stage, bucket, lineup.spot_of(bucket)).sides()
+  for other in Bucket.all {
+    if nearness_of(lineup, other) <= nearness_of(lineup, bucket) { continue }
+    (its_left, its_right) = pail_at(stage, other, lineup.spot_of(other)).sides()
+    if lineup.spot_of(other) < lineup.spot_of(bucket) {
+      left = max(left, its_right)
+    } else {
+      right = min(right, its_left)
+    }
+  }
+
+  mix(left, right, 0.5)
+}
+
+// Its left and right edges, halfway up.
+fn Pail.sides(self) -> (F64, F64) {
+  radius = @radius * mix(taper, 1.0, 0.5)
+  (@foot.x - radius, @foot.x + radius)
+}
+
 // Falling water goes between a bucket's inside and its outside, so they're painted separately.
 pub type Part = inside | outside
 
 pub fn paint(pen: Pen, stage: Stage, shelter: Shelter, traces: Traces, part: Part) {
-  farthest_first = Bucket.all.sorted_by(it => -grid.row_of(cell_above(shelter.lineup.spot_of(it))))
-  for bucket in farthest_first {
+  for bucket in Bucket.all.sorted_by(it => nearness_of(shelter.lineup, it)) {
     pail = pail_of(stage, shelter, bucket)
     tipping = traces.tipping(bucket)
     if part == :inside { paint_ground(pen, pail, tipping) }
