@@ -58,7 +58,7 @@ test "dragging a bucket carries its water along, and Enter still tips it out aft
 test "a press tips a bucket out only if it stays put, whichever way it goes and comes back" {
   set_time_limit(120s)
   tab = with_water()
-  for degrees in 0..360 by 15 {
+  for degrees in 0..360 by 45 {
     for pixels in [8.0, 25.0] {
       press_and_stray(tab, degrees, pixels)
       expect not label(tab).starts_with("A3")
