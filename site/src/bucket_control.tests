@@ -175,3 +175,11 @@ test "wherever a bucket shows, it takes the pointer, and its label is on it" {
     }
   }
 }
+
+test "a tall bucket behind a short one isn't painted in its mouth" {
+  tab = open()
+  for bucket in [green, red] { carry(tab, bucket, 0.0) }
+  wait(400ms)
+  box = tab.bounding_box(green)
+  expect painted_at(tab, box.x + 0.7 * box.width, box.y - 0.06 * box.height) == :green
+}
