@@ -1,4 +1,4 @@
-import test_tabs { BrowserTab, css, wait }
+import test_tabs { BrowserTab, TestColor, css, wait }
 import ./testing { open }
 
 with test_tabs
@@ -174,6 +174,32 @@ test "wherever a bucket shows, it takes the pointer, and its label is on it" {
       }
     }
   }
+}
+
+test "a bucket's mouth looks the same whichever bucket stands behind it" {
+  set_time_limit(120s)
+  (near, x) = each((green, 0.0), ("Tip out the white bucket", 1279.0))
+  tab = open()
+  tab.type("Rain", "0")
+  carry(tab, near, x)
+  alone = mouth_of(tab, near)
+  for far in [red, "Tip out the yellow bucket"] {
+    carry(tab, far, x)
+    expect mouth_of(tab, near) == alone
+
+    // The next one stands where this one did.
+    for _ in 0..7 {
+      tab.press_in(far, if x == 0.0 { "right" } else { "left" })
+    }
+  }
+}
+
+fn mouth_of(tab: BrowserTab, bucket: Str) -> List<TestColor> {
+  wait(1s)
+  box = tab.bounding_box(bucket)
+  [0.2, 0.35, 0.5, 0.65, 0.8].map(share => {
+    tab.color_at(css("#picture"), box.x + share * box.width, box.y - 0.06 * box.height)
+  })
 }
 
 test "a tall bucket behind a short one isn't painted in its mouth" {
