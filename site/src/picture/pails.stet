@@ -21,6 +21,7 @@ table color_of(bucket: Bucket) -> Str {
 
 const taper = 0.74
 const flatness = 0.18
+const rim_width = 0.07
 
 pub fn pail_at(stage: Stage, bucket: Bucket, spot: Spot) -> Pail {
   place = place_of(cell_above(spot))
@@ -39,11 +40,14 @@ pub fn nearness_of(lineup: Lineup, bucket: Bucket) -> Int {
   grid.rows - grid.row_of(cell_above(lineup.spot_of(bucket)))
 }
 
+fn nearer_than(lineup: Lineup, bucket: Bucket) -> List<Bucket> {
+  Bucket.all.filter(other => nearness_of(lineup, other) > nearness_of(lineup, bucket))
+}
+
 // How far across the stage the middle of a bucket is, leaving out what the others hide.
 pub fn middle_in_view(stage: Stage, lineup: Lineup, bucket: Bucket) -> F64 {
   var (left, right) = pail_at(stage, bucket, lineup.spot_of(bucket)).sides()
-  for other in Bucket.all {
-    if nearness_of(lineup, other) <= nearness_of(lineup, bucket) { continue }
+  for other in nearer_than(lineup, bucket) {
     (its_left, its_right) = pail_at(stage, other, lineup.spot_of(other)).sides()
     if lineup.spot_of(other) < lineup.spot_of(bucket) {
       left = max(left, its_right)
@@ -70,6 +74,12 @@ pub fn paint(pen: Pen, stage: Stage, shelter: Shelter, traces: Traces, part: Par
     tipping = traces.tipping(bucket)
     if part == :inside { paint_ground(pen, pail, tipping) }
     pen.save()
+    for other in nearer_than(shelter.lineup, bucket) {
+      if traces.tipping(other) == 0.0 {
+        keep_out_of_mouth(pen, stage, pail_of(stage, shelter, other))
+      }
+    }
+
     pen.translate(pail.foot.x, pail.foot.y - 0.6 * pail.radius * (pi * tipping).sin())
     pen.rotate(1.5 * (pi * tipping).sin())
     match part {
@@ -85,6 +95,16 @@ pub fn paint(pen: Pen, stage: Stage, shelter: Shelter, traces: Traces, part: Par
 
     pen.restore()
   }
+}
+
+// The insides are all painted first, so a bucket's outside would cover a nearer one's mouth.
+fn keep_out_of_mouth(pen: Pen, stage: Stage, pail: Pail) {
+  lip = 0.5 * rim_width
+  (across, up) = (pail.radius * (1.0 + lip), pail.radius * (flatness + lip))
+  pen.begin_path()
+  pen.ellipse(pail.foot.x, pail.foot.y - pail.height, across, up, 0, 0, 2.0 * pi)
+  pen.rect(0, 0, stage.width, stage.height)
+  pen.clip(:evenodd)
 }
 
 // A bucket's shadow, and the water that spreads from it as it's tipped out.
@@ -148,7 +168,7 @@ fn paint_overflow(pen: Pen, pail: Pail, poured: Int, tick: Int) {
 
 fn stroke_rim(pen: Pen, pail: Pail, color: Str) {
   pen.stroke_style = "rgb({color})"
-  pen.line_width = 0.07 * pail.radius
+  pen.line_width = rim_width * pail.radius
   pen.stroke()
 }
 
