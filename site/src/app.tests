@@ -32,6 +32,15 @@ test "the page fits a laptop without scrolling, and a phone has Listen on its fi
   expect not tab.overflows_horizontally(css("html")) and tab.bounding_box("Listen").y < 650.0
 }
 
+test "a phone that's held sideways can scroll down to the controls" {
+  tab = open()
+  tab.resize(740, 300)
+  tab.finger_down(css("main"), 370.0, 290.0)
+  tab.finger_move(css("main"), 370.0, 40.0)
+  tab.finger_up()
+  expect tab.bounding_box("Listen").y < 260.0
+}
+
 test "each slider keeps its own value, and names it" {
   tab = open()
   expect tab.texts(css(".slider span")) == ["Shower", "Breezy", "85%"]
