@@ -41,6 +41,18 @@ test "a phone that's held sideways can scroll down to the controls" {
   expect tab.bounding_box("Listen").y < 260.0
 }
 
+// A finger on the picture works the broom, so only the panel can scroll the page.
+test "a window of any shape shows enough of the panel for a finger" {
+  set_time_limit(120s)
+  tab = open()
+  for width in [280, 600, 900, 1900] {
+    for height in [200, 280, 330, 370, 500, 1000] {
+      tab.resize(width, height)
+      expect F64(height) / 4.0 < tab.bounding_box(css(".panel")).y <= F64(height) - 44.0
+    }
+  }
+}
+
 test "each slider keeps its own value, and names it" {
   tab = open()
   expect tab.texts(css(".slider span")) == ["Shower", "Breezy", "85%"]
