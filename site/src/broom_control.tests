@@ -85,3 +85,13 @@ test "the caption gives a puddle's depth in millimeters" {
   tab.finger_down("Broom", x, y)
   expect [18, 19, 20, 21, 22].any(depth => caption(tab).contains(", {depth} mm deep"))
 }
+
+test "a tap on Space doesn't drop the broom that the mouse is holding up" {
+  tab = open()
+  (x, y) = puddle(tab)
+  tab.point_at("Broom", x, y)
+  tab.pointer_down()
+  tab.press("space")
+  wait(2s)
+  expect caption(tab) == pushed_up
+}
