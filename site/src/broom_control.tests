@@ -95,3 +95,21 @@ test "a tap on Space doesn't drop the broom that the mouse is holding up" {
   wait(2s)
   expect caption(tab) == pushed_up
 }
+
+test "the broom is up for just as long as anything holds it, in any order" {
+  set_time_limit(120s)
+  (is_key_first, is_key_let_go_first) = (each(true, false), each(true, false))
+  tab = open()
+  (x, y) = puddle(tab)
+  tab.focus("Broom")
+  tab.point_at("Broom", x, y)
+  for is_key in [is_key_first, not is_key_first] {
+    if is_key { tab.key_down("space") } else { tab.pointer_down() }
+  }
+
+  for i, is_key in [is_key_let_go_first, not is_key_let_go_first] {
+    if is_key { tab.key_up("space") } else { tab.pointer_up() }
+    wait(2s)
+    expect caption(tab).ends_with("bright") == (i == 0)
+  }
+}
