@@ -6,6 +6,7 @@ import ./state
 
 // The pointer that's holding the broom up. Any other is ignored until it lets go.
 var holder: Int? = none
+var is_space_held = false
 
 // A pointer further than this many pixels from the cloth is on its way to something else.
 const reach = 48.0
@@ -29,9 +30,19 @@ fn follow(event: PointerEvent) {
   if @holder is none or @holder == event.id { state.aim_broom(aimed_place(event) else return) }
 }
 
-fn let_go() {
+fn release_pointer() {
   @holder = none
-  state.let_broom_down()
+  if not @is_space_held { state.let_broom_down() }
+}
+
+fn press_space() {
+  @is_space_held = true
+  state.push_broom()
+}
+
+fn release_space() {
+  @is_space_held = false
+  if @holder is none { state.let_broom_down() }
 }
 
 fn step(rightward: Int, frontward: Int) {
@@ -48,7 +59,7 @@ fn press_key(event: KeyEvent) {
     "ArrowRight" => step(1, 0)
     "ArrowUp" => step(0, -1)
     "ArrowDown" => step(0, 1)
-    " " => if not event.repeat { state.push_broom() }
+    " " => if not event.repeat { press_space() }
     else => return
   }
 
@@ -59,7 +70,8 @@ fn press_key(event: KeyEvent) {
 task let_go_when_away {
   loop {
     await Window.wait_for(["blur"])
-    let_go()
+    release_pointer()
+    release_space()
   }
 }
 
@@ -72,11 +84,11 @@ pub view BroomControl() {
     aria-describedby="broom-keys"
     on.pointerdown={press(event)}
     on.pointermove={follow(event)}
-    on.pointerup={if @holder == event.id { let_go() }}
-    on.pointercancel={if @holder == event.id { let_go() }}
+    on.pointerup={if @holder == event.id { release_pointer() }}
+    on.pointercancel={if @holder == event.id { release_pointer() }}
     on.keydown={press_key(event)}
-    on.keyup={if event.key == " " { let_go() }}
-    on.blur={if @holder is none { let_go() }}
+    on.keyup={if event.key == " " { release_space() }}
+    on.blur={release_space()}
   ></div>
   <p id="broom-keys" class="keys">"The arrow keys move the broom. Hold Space to push."</p>
 }
