@@ -18,6 +18,8 @@ LIMIT = 0.451
 
 PATIENCE_SECONDS = 30
 
+ON_CLOTH = {"x": 380, "y": 70}
+
 
 def wait_until(what, condition):
     deadline = time.monotonic() + PATIENCE_SECONDS
@@ -54,6 +56,14 @@ class Page:
             slider.value = {value};
             slider.dispatchEvent(new Event('input', {{ bubbles: true }}));
         }}""")
+
+    def touch(self, *places):
+        """Puts a finger on the first place, slides it over the others, and lifts it."""
+        for i, place in enumerate(places):
+            kind = "touchMove" if i else "touchStart"
+            self.tab.call("Input.dispatchTouchEvent", type=kind, touchPoints=[place])
+            time.sleep(0.2)
+        self.tab.call("Input.dispatchTouchEvent", type="touchEnd", touchPoints=[])
 
     def meter(self):
         return int(self.tab.evaluate("document.querySelector('[role=meter]').ariaValueNow"))
@@ -114,6 +124,14 @@ def stand_in_a_downpour(page):
     wait_until("a volume of 0 silences it", page.is_silent)
 
 
+def begin_with_a_poke():
+    with chromium.open_tab() as tab:
+        page = Page(tab)
+        page.touch(ON_CLOTH)
+        wait_until("a tap starts the sound", page.is_heard)
+
+
+begin_with_a_poke()
 with chromium.open_tab() as tab:
     page = Page(tab)
     listen_and_mute(page)
