@@ -65,6 +65,17 @@ class Page:
             time.sleep(0.2)
         self.tab.call("Input.dispatchTouchEvent", type="touchEnd", touchPoints=[])
 
+    def click(self, place, device):
+        for kind in ["mousePressed", "mouseReleased"]:
+            event = {"type": kind, "button": "left", "pointerType": device, **place}
+            self.tab.call("Input.dispatchMouseEvent", **event)
+            time.sleep(0.2)
+
+    def press_space(self):
+        self.tab.evaluate("document.querySelector('.reach').focus()")
+        for kind in ["keyDown", "keyUp"]:
+            self.tab.call("Input.dispatchKeyEvent", type=kind, key=" ", windowsVirtualKeyCode=32)
+
     def meter(self):
         return int(self.tab.evaluate("document.querySelector('[role=meter]').ariaValueNow"))
 
@@ -101,9 +112,7 @@ def listen_and_mute(page):
 def take_a_phone_call(page):
     page.tab.evaluate("wiretap.suspend()")
     wait_until("the browser has suspended the sound", page.is_silent)
-    for event in ["keydown", "keyup"]:
-        key = f"new KeyboardEvent('{event}', {{ key: ' ', bubbles: true }})"
-        page.tab.evaluate(f"document.querySelector('.reach').dispatchEvent({key})", is_gesture=True)
+    page.press_space()
     wait_until("a poke brings it back", page.is_heard)
 
 
@@ -125,10 +134,19 @@ def stand_in_a_downpour(page):
 
 
 def begin_with_a_poke():
-    with chromium.open_tab() as tab:
-        page = Page(tab)
-        page.touch(ON_CLOTH)
-        wait_until("a tap starts the sound", page.is_heard)
+    """Each has a browser of its own, which decides for itself when to allow sound."""
+    pokes = {
+        "Space": Page.press_space,
+        "a mouse": lambda page: page.click(ON_CLOTH, "mouse"),
+        "a pen": lambda page: page.click(ON_CLOTH, "pen"),
+        "a finger's drag": lambda page: page.touch(ON_CLOTH, {**ON_CLOTH, "x": 300}),
+        "a tap": lambda page: page.touch(ON_CLOTH),
+    }
+    for name, poke in pokes.items():
+        with chromium.open_tab() as tab:
+            page = Page(tab)
+            poke(page)
+            wait_until(f"{name} starts the sound", page.is_heard)
 
 
 begin_with_a_poke()
