@@ -2,6 +2,7 @@
 import ./picture/stage { Point, Stage }
 import ./rules/cloth { meters_per_milliliter }
 import ./rules/grid { Place, place_of }
+import ./speaker
 import ./state
 
 // The pointer that's holding the broom up. Any other is ignored until it lets go.
@@ -28,6 +29,14 @@ fn press(event: PointerEvent) {
 
 fn follow(event: PointerEvent) {
   if @holder is none or @holder == event.id { state.aim_broom(aimed_place(event) else return) }
+}
+
+fn lift(event: PointerEvent) {
+  if @holder != event.id { return }
+  release_pointer()
+
+  // A browser allows sound when a finger lifts, and not when it lands.
+  speaker.turn_on_unless_muted()
 }
 
 fn release_pointer() {
@@ -84,7 +93,7 @@ pub view BroomControl() {
     aria-describedby="broom-keys"
     on.pointerdown={press(event)}
     on.pointermove={follow(event)}
-    on.pointerup={if @holder == event.id { release_pointer() }}
+    on.pointerup={lift(event)}
     on.pointercancel={if @holder == event.id { release_pointer() }}
     on.keydown={press_key(event)}
     on.keyup={if event.key == " " { release_space() }}
