@@ -79,6 +79,11 @@ class Page:
     def meter(self):
         return int(self.tab.evaluate("document.querySelector('[role=meter]').ariaValueNow"))
 
+    def ledger(self):
+        """The liters on the awning, in the buckets, on the ground and in all."""
+        texts = "[...document.querySelectorAll('.ledger dd')].map(it => it.textContent)"
+        return [float(text.removesuffix(" L").replace(",", "")) for text in self.tab.evaluate(texts)]
+
     def peaks(self):
         """Each ear's latest peak. Whatever a step is listening for, they have to be safe."""
         peaks = self.tab.evaluate("wiretap.peaks()")
@@ -149,6 +154,43 @@ def begin_with_a_poke():
             wait_until(f"{name} starts the sound", page.is_heard)
 
 
+def is_quiet_after(hold_up):
+    """Pokes while the sound is held up. Returns false if a stray drip spoiled the listening."""
+    with chromium.open_tab() as tab:
+        page = Page(tab)
+        for slider, value in [("Rain", 0), ("Wind", 0), ("Volume", 100)]:
+            page.slide(slider, value)
+        time.sleep(1)
+        before = page.ledger()
+        hold_up(page)
+        time.sleep(0.1)
+        page.press_space()
+        time.sleep(0.1)
+        tab.evaluate("wiretap.release()")
+        loudest = 0
+        for _ in range(10):
+            time.sleep(0.1)
+            loudest = max(loudest, *page.peaks())
+        time.sleep(0.4)
+        if loudest > AUDIBLE and page.ledger() != before:
+            return False
+        assert loudest <= AUDIBLE, f"a sound from the past was played, at {loudest:.2f}"
+        page.slide("Rain", 40)
+        wait_until("new rain is heard", page.is_heard)
+        return True
+
+
+def a_phone_call(page):
+    page.press("Listen")
+    wait_until("the synthesizer is running", lambda: not page.is_silent())
+    page.tab.evaluate("wiretap.hold(); wiretap.suspend()")
+
+
+def come_back_from_a_hold_up():
+    wait_until("nothing is saved up during a phone call", lambda: is_quiet_after(a_phone_call))
+
+
+come_back_from_a_hold_up()
 begin_with_a_poke()
 with chromium.open_tab() as tab:
     page = Page(tab)

@@ -29,7 +29,22 @@
 
   const totalIn = ear => [...taps.values()].reduce((sum, tap) => sum + peakOf(tap.ears[ear]), 0);
 
+  // Between `hold` and `release`, the browser is slow to do what the page asks.
+  let held = Promise.withResolvers();
+  held.resolve();
+
+  function delay(type, name) {
+    const method = type.prototype[name];
+    type.prototype[name] = function (...args) {
+      return held.promise.then(() => method.apply(this, args));
+    };
+  }
+
+  delay(AudioContext, "resume");
+
   window.wiretap = {
+    hold: () => void (held = Promise.withResolvers()),
+    release: () => held.resolve(),
     peaks: () => [0, 1].map(totalIn),
     // A browser does this for a phone call.
     suspend: () => Promise.all([...taps.keys()].map(context => context.suspend())),
