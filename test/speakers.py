@@ -163,7 +163,8 @@ def is_quiet_after(hold_up):
         time.sleep(1)
         before = page.ledger()
         hold_up(page)
-        time.sleep(0.1)
+        for _ in range(4):
+            tab.evaluate("new Promise(requestAnimationFrame)")
         page.press_space()
         time.sleep(0.1)
         tab.evaluate("wiretap.release()")
@@ -182,12 +183,20 @@ def is_quiet_after(hold_up):
 
 def a_phone_call(page):
     page.press("Listen")
+
+    # Even with nothing to play, its samples aren't quite 0.
     wait_until("the synthesizer is running", lambda: not page.is_silent())
     page.tab.evaluate("wiretap.hold(); wiretap.suspend()")
 
 
+def a_slow_download(page):
+    page.tab.evaluate("wiretap.hold()")
+    page.press("Listen")
+
+
 def come_back_from_a_hold_up():
-    wait_until("nothing is saved up during a phone call", lambda: is_quiet_after(a_phone_call))
+    for hold_up in [a_slow_download, a_phone_call]:
+        wait_until(f"nothing is saved up during {hold_up.__name__}", lambda: is_quiet_after(hold_up))
 
 
 come_back_from_a_hold_up()

@@ -41,6 +41,7 @@
   }
 
   delay(AudioContext, "resume");
+  delay(Worklet, "addModule");
 
   window.wiretap = {
     hold: () => void (held = Promise.withResolvers()),
