@@ -67,10 +67,15 @@ fn feed_synth(audio: AudioContext) {
   rate = audio.sample_rate
   var (node, kept) = await sound.keep(audio, () => Synth(rate), Synth.fill, channels: 2) else return
   node.connect(audio.destination)
+
+  // What came while it was starting would all sound at once. The first cue may be a poke's thump.
+  @waiting.truncate(1)
   loop {
     await until not @waiting.is_empty()
     cue = @waiting.remove(0)
-    peak = await kept.run((edit it) => it.play(cue))
+
+    // A suspended synthesizer still takes cues, and would save them all for when it's resumed.
+    peak = if audio.state == :running { await kept.run((edit it) => it.play(cue)) } else { 0.0 }
     @level = max(peak, 0.93 * @level)
   }
 }
