@@ -124,3 +124,46 @@ test "in a downpour, even a full synthesizer crowds out no drop before it sounds
 
   expect most_at_once == 128
 }
+
+test "a downpour loses no drop at four frames a second" {
+  set_time_limit(120s)
+  ticks_per_cue = 15
+  var shelter = Shelter.after_rain(1), score = Score(), synth = Synth(rate), drops = List<Voice>()
+  shelter.weather = Weather { rain: 100, wind: 100 }
+  for tick in 0..600 {
+    if tick % ticks_per_cue == 0 {
+      var sounds = List<Sound>()
+      for later in 0..ticks_per_cue {
+        happenings = shelter.tick()
+        latest = score.sounds_of(happenings, shelter).map(it => put_off(it, F64(later) / 60.0))
+        drops.extend(latest[..happenings.impacts.size].map(drop => Voice(drop, rate)))
+        sounds.extend(latest)
+      }
+
+      _ = synth.play_aloud(sounds)
+    }
+
+    for _ in 0..5 { expect count_missed(edit synth, edit drops, 160) == 0 }
+  }
+}
+
+fn put_off(sound: Sound, seconds: F64) -> Sound {
+  Sound { ..sound, delay_seconds: sound.delay_seconds + seconds }
+}
+
+// Plays a block, and counts the awaited voices that should have begun in it but aren't sounding.
+fn count_missed(edit synth: Synth, edit awaited: List<Voice>, frames: Size) -> Int {
+  _ = record(edit synth, frames)
+  var missed = 0, unheard = List.filled(2 * frames, 0.0), hiss = Noise()
+  for before in replace(edit awaited, []) {
+    var after = copy before
+    after.add_to(edit unheard, edit hiss)
+    if after.level() == before.level() {
+      awaited.push(after)
+    } else if not synth.voices.any(voice => voice.level() == after.level()) {
+      missed += 1
+    }
+  }
+
+  missed
+}
