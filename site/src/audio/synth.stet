@@ -55,6 +55,9 @@ spec fn are_loudest(kept: [Voice], wanted: [Voice]) -> Bool {
 pub fn Synth.play(edit self, cue: Cue) -> F64 {
   spec wanted = old @voices + cue.sounds.map(sound => Voice(sound, old @rate))
 
+  // No sound is left out for having been sent early, or along with many others.
+  claim identical(@voices, wanted)
+
   // Every sound is played if there's room, and otherwise it's the faintest that are left out.
   claim if wanted.size <= 128 { identical(@voices, wanted) } else { @voices.size == 128 }
   claim are_loudest(@voices, wanted)
