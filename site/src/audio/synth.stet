@@ -5,7 +5,7 @@ import ./limiter { Limiter, made_safe }
 import ./noise { Noise }
 import ./voice { Sound, Voice }
 
-// This bounds the work for each block. Beyond it, a new sound replaces the faintest.
+// This bounds the work for each block. If more would sound at once, the faintest are left out.
 const most_voices = 128
 const faintest_level = 0.0004
 
@@ -57,19 +57,34 @@ pub fn Synth.play(edit self, cue: Cue) -> F64 {
 
   // No sound is left out for having been sent early, or along with many others.
   claim identical(@voices, wanted)
-
-  // Every sound is played if there's room, and otherwise it's the faintest that are left out.
-  claim if wanted.size <= 128 { identical(@voices, wanted) } else { @voices.size == 128 }
-  claim are_loudest(@voices, wanted)
   claim never panics
 
   @hiss_level = cue.hiss
   @wanted_volume = cue.volume
   for sound in cue.sounds { @voices.push(Voice(sound, @rate)) }
-  prove identical(@voices, wanted)
-  if @voices.size > most_voices { keep_loudest(edit @voices) }
 
   replace(edit @peak, 0.0)
+}
+
+// A voice that begins after this block takes no room, since a slow page sends its sounds early.
+fn Synth.make_room(edit self, frames: Size) {
+  spec due = (old @voices).filter(voice => voice.is_due(frames))
+  spec later = (old @voices).filter(voice => not voice.is_due(frames))
+
+  // Every sound is played if there's room, and otherwise it's the faintest that are left out.
+  claim if due.size <= 128 {
+    identical(@voices, old @voices)
+  } else {
+    @voices.size == later.size + 128
+      and identical(@voices[..later.size], later[..])
+      and are_loudest(@voices[later.size..], due)
+  }
+
+  if @voices.count(voice => voice.is_due(frames)) <= most_voices { return }
+  var sounding = @voices.filter(voice => voice.is_due(frames))
+  keep_loudest(edit sounding)
+  @voices.retain(voice => not voice.is_due(frames))
+  @voices.append(sounding)
 }
 
 fn keep_loudest(edit voices: List<Voice>) {
@@ -86,6 +101,7 @@ pub fn Synth.fill(edit self, edit block: [F32]) {
   claim never panics
 
   if @mixed.size != block.size { @mixed = List.filled(block.size, 0.0) }
+  @make_room(block.size / 2)
   @mix_voices()
   @add_street()
   @set_level()

@@ -99,56 +99,40 @@ test "a loud ring or splash is heard over any number of faint sounds, wherever i
 test "in a downpour, even a full synthesizer crowds out no drop before it sounds" {
   set_time_limit(120s)
 
-  // A hidden tab sends three ticks at a time.
-  ticks_per_cue = each(1, 3)
-  var shelter = Shelter.after_rain(1), score = Score(), synth = Synth(rate), most_at_once = 0
+  // A hidden tab sends three ticks at a time, and the slowest page fifteen.
+  ticks_per_cue = each(1, 3, 15)
+  var shelter = Shelter.after_rain(1), score = Score(), synth = Synth(rate)
+  var drops = List<Voice>(), most_at_once = 0
   shelter.weather = Weather { rain: 100, wind: 100 }
   for _ in 0..900 / ticks_per_cue {
-    var sounds = List<Sound>(), drops = List<Sound>()
-    for _ in 0..ticks_per_cue {
+    var sounds = List<Sound>()
+    for tick in 0..ticks_per_cue {
       happenings = shelter.tick()
-      latest = score.sounds_of(happenings, shelter)
-      drops.extend(latest[..happenings.impacts.size])
-      sounds.extend(latest)
-      if shelter.ticks % 2 == 0 { sounds.push(thump(shelter)) }
+      var latest = score.sounds_of(happenings, shelter)
+      if shelter.ticks % 2 == 0 { latest.push(thump(shelter)) }
 
       // These ring for long enough to fill it, however few buckets the water finds.
-      sounds.push(chime)
+      latest.push(chime)
+      for edit sound in latest { sound.delay_seconds += F64(tick) / 60.0 }
+      drops.extend(latest[..happenings.impacts.size].map(drop => Voice(drop, rate)))
+      sounds.extend(latest)
     }
 
     _ = synth.play_aloud(sounds)
-    expect drops.all(drop => synth.voices.has(Voice(drop, rate)))
-    most_at_once = max(most_at_once, synth.voices.size)
-    _ = record(edit synth, 800 * ticks_per_cue)
-  }
-
-  expect most_at_once == 128
-}
-
-test "a downpour loses no drop at four frames a second" {
-  set_time_limit(120s)
-  ticks_per_cue = 15
-  var shelter = Shelter.after_rain(1), score = Score(), synth = Synth(rate), drops = List<Voice>()
-  shelter.weather = Weather { rain: 100, wind: 100 }
-  for tick in 0..600 {
-    if tick % ticks_per_cue == 0 {
-      var sounds = List<Sound>()
-      for later in 0..ticks_per_cue {
-        happenings = shelter.tick()
-        latest = score.sounds_of(happenings, shelter).map(it => put_off(it, F64(later) / 60.0))
-        drops.extend(latest[..happenings.impacts.size].map(drop => Voice(drop, rate)))
-        sounds.extend(latest)
-      }
-
-      _ = synth.play_aloud(sounds)
+    for _ in 0..5 * ticks_per_cue {
+      most_at_once = max(most_at_once, synth.voices.count(voice => voice.is_due(160)))
+      expect count_missed(edit synth, edit drops, 160) == 0
     }
-
-    for _ in 0..5 { expect count_missed(edit synth, edit drops, 160) == 0 }
   }
+
+  expect most_at_once > 128
 }
 
-fn put_off(sound: Sound, seconds: F64) -> Sound {
-  Sound { ..sound, delay_seconds: sound.delay_seconds + seconds }
+test "no more than 128 sounds are played at once" {
+  var synth = Synth(rate)
+  _ = synth.play_aloud(List.filled(300, chime))
+  _ = record(edit synth, 128)
+  expect synth.voices.size == 128
 }
 
 // Plays a block, and counts the awaited voices that should have begun in it but aren't sounding.

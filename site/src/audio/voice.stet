@@ -52,6 +52,9 @@ pub fn Voice.new(sound: Sound, rate: F64) -> Voice {
 
 pub fn Voice.level(self) -> F64 { @ring.level + @splash.level }
 
+// Whether it sounds within this many samples.
+pub fn Voice.is_due(self, frames: Size) -> Bool { @samples_to_wait < frames }
+
 // Adds the voice's next samples to `samples`, where left and right alternate.
 pub fn Voice.add_to(edit self, edit samples: [F64], edit noise: Noise) {
   frames = samples.size / 2
