@@ -67,6 +67,22 @@ test "the rain can still be heard from a hidden tab, at the same pace" {
   expect 170 < sounds_in(3s).count(sound => sound.splash.seconds == 0.007) < 240
 }
 
+test "coming back to the tab doesn't replay time that it played while hidden" {
+  tab = open()
+  for (slider, value) in [("Rain", "100"), ("Wind", "0")] { tab.type(slider, value) }
+  tab.click("Listen")
+  tab.hide()
+  wait(1s)
+  tab.set_frame_rate(60)
+  cues = cues_during(() => {
+    tab.show()
+    wait(250ms)
+  })
+
+  // A downpour has 404 drops a second.
+  expect 50 < raindrops_among(cues.flat_map(cue => cue.sounds)).size < 150
+}
+
 // Only a raindrop's splash lasts 7 ms.
 fn raindrops_among(sounds: [Sound]) -> List<Sound> {
   sounds.filter(sound => sound.splash.seconds == 0.007)
