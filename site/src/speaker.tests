@@ -83,6 +83,26 @@ test "coming back to the tab doesn't replay time that it played while hidden" {
   expect 50 < raindrops_among(cues.flat_map(cue => cue.sounds)).size < 150
 }
 
+test "the rain keeps its pace at any frame rate, however the tab is hidden and shown" {
+  set_time_limit(120s)
+  tab = open()
+  tab.set_frame_rate(each(5, 20))
+  for (slider, value) in [("Rain", "100"), ("Wind", "0")] { tab.type(slider, value) }
+  tab.click("Listen")
+  (hidden, shown) = each((400ms, 200ms), (30ms, 570ms))
+  cues = cues_during(() => {
+    for _ in 0..5 {
+      tab.hide()
+      wait(hidden)
+      tab.show()
+      wait(shown)
+    }
+  })
+
+  // Three seconds have 1,212 drops, give or take a frame's.
+  expect 1_080 < raindrops_among(cues.flat_map(cue => cue.sounds)).size < 1_340
+}
+
 // Only a raindrop's splash lasts 7 ms.
 fn raindrops_among(sounds: [Sound]) -> List<Sound> {
   sounds.filter(sound => sound.splash.seconds == 0.007)
