@@ -35,11 +35,8 @@ fn animate(canvas: HTMLCanvasElement) {
   sheet = WashSheet()
   var stage = measure(canvas)
   var pen = fit(canvas, stage)
-  var last_frame = await Window.next_frame()
   loop {
-    now = await Window.next_frame()
-    state.advance(now - last_frame)
-    last_frame = now
+    state.advance_to(await Window.next_frame())
     if measure(canvas) != stage {
       stage = measure(canvas)
       pen = fit(canvas, stage)

@@ -1,4 +1,5 @@
 // The page's state, and all that can be done to it.
+import browser
 import ./audio/score { Score, hiss_of, slosh, thump }
 import ./audio/voice { Sound }
 import ./rules/drumming { Drumming }
@@ -30,14 +31,18 @@ fn current_figures() -> Figures {
   Figures { tally: @shelter.water.tally(), drops: Timbre.all.map(it => @recent_drops.count(it)) }
 }
 
-// The part of a tick that was left over from the last advance.
+// When the last advance was, on the frames' clock, and the part of a tick that it left over.
+var advanced_to_ms: F64? = none
 var spare_ticks = 0.0
 
 // A longer gap than this is skipped, so that the page never has to race to catch up.
 const longest_gap_ms = 250.0
 
-pub fn advance(elapsed_ms: F64) {
-  @spare_ticks += elapsed_ms.clamp(0.0, longest_gap_ms) * F64(ticks_per_second) / 1000.0
+// Frames and a hidden tab's timer both call this, and no time is counted twice.
+pub fn advance_to(now_ms: F64) {
+  from_ms = @advanced_to_ms else now_ms
+  @advanced_to_ms = max(from_ms, now_ms)
+  @spare_ticks += (now_ms - from_ms).clamp(0.0, longest_gap_ms) * F64(ticks_per_second) / 1000.0
   ticks = @spare_ticks.round().to_int_clamped(0, ticks_per_second)
   @spare_ticks -= F64(ticks)
   var sounds = List<Sound>()
@@ -67,9 +72,8 @@ task rain_while_hidden {
   run while speaker.is_on
 
   loop {
-    before = Clock.monotonic()
     await sleep(50ms)
-    if not Window.is_visible() { advance(F64((Clock.monotonic() - before).ms())) }
+    if not Window.is_visible() { advance_to(window.performance.now()) }
   }
 }
 
