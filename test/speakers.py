@@ -37,6 +37,11 @@ def expect_for(seconds, what, condition):
     print("ok:", what)
 
 
+def hertz_of(note):
+    semitones_above_a4 = "C D EF G A B".index(note[0]) - 9 + 12 * (int(note[1]) - 4)
+    return 440 * 2 ** (semitones_above_a4 / 12)
+
+
 class Page:
     def __init__(self, tab):
         self.tab = tab
@@ -83,6 +88,11 @@ class Page:
         """The liters on the awning, in the buckets, on the ground and in all."""
         texts = "[...document.querySelectorAll('.ledger dd')].map(it => it.textContent)"
         return [float(text.removesuffix(" L").replace(",", "")) for text in self.tab.evaluate(texts)]
+
+    def is_ringing_a_shown_note(self):
+        notes = "[...document.querySelectorAll('.buckets b')].map(it => it.textContent)"
+        pitch = self.tab.evaluate("wiretap.pitch()")
+        return any(abs(pitch / hertz_of(note) - 1) < 0.015 for note in self.tab.evaluate(notes))
 
     def peaks(self):
         """Each ear's latest peak. Whatever a step is listening for, they have to be safe."""
@@ -199,10 +209,32 @@ def come_back_from_a_hold_up():
         wait_until(f"nothing is saved up during {hold_up.__name__}", lambda: is_quiet_after(hold_up))
 
 
-come_back_from_a_hold_up()
-begin_with_a_poke()
+def tune_the_buckets(sample_rate):
+    with chromium.open_tab() as tab:
+        page = Page(tab)
+        tab.evaluate(f"wiretap.sampleRate = {sample_rate}")
+        page.press("Listen")
+        for slider in ["Rain", "Back left rope", "Back right rope"]:
+            page.slide(slider, 100)
+
+        # A splash may drown a note, or hit on one by chance, but not most of the time.
+        def is_mostly_in_tune():
+            in_tune = 0
+            for _ in range(20):
+                time.sleep(0.15)
+                in_tune += page.is_ringing_a_shown_note()
+            return in_tune >= 12
+
+        wait_until(f"the buckets ring the notes that they show at {sample_rate}", is_mostly_in_tune)
+
+
 with chromium.open_tab() as tab:
     page = Page(tab)
     listen_and_mute(page)
     take_a_phone_call(page)
     stand_in_a_downpour(page)
+
+begin_with_a_poke()
+come_back_from_a_hold_up()
+for rate in [44_100, 48_000]:
+    tune_the_buckets(rate)
