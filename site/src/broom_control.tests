@@ -86,6 +86,20 @@ test "the caption gives a puddle's depth in millimeters" {
   expect [18, 19, 20, 21, 22].any(depth => caption(tab).contains(", {depth} mm deep"))
 }
 
+test "leaving the tab lets the broom down, whatever was holding it" {
+  tab = open()
+  (x, y) = puddle(tab)
+  tab.point_at("Broom", x, y)
+  tab.pointer_down()
+  tab.key_down("space")
+  wait(2s)
+  expect caption(tab) == pushed_up
+  tab.hide()
+  tab.show()
+  wait(3s)
+  expect not caption(tab).ends_with("bright")
+}
+
 test "a tap on Space doesn't drop the broom that the mouse is holding up" {
   tab = open()
   (x, y) = puddle(tab)
