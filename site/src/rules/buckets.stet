@@ -27,6 +27,13 @@ pub fn cell_above(spot: Spot) -> Cell {
   cell_at(spot - (rows - 1), rows - 1)
 }
 
+// No part of the front or the sides is out of a bucket's reach.
+pub proof fn spots_cover_the_hem(column: grid.Column, row: grid.Row) {
+  claim cell_above(row) == cell_at(0, row)
+  claim cell_above(28 + column) == cell_at(column, 28)
+  claim cell_above(104 - row) == cell_at(48, row)
+}
+
 fn cells_between(a: Cell, b: Cell) -> Int {
   max((column_of(a) - column_of(b)).abs(), (row_of(a) - row_of(b)).abs())
 }

@@ -155,6 +155,10 @@ fn Shelter.land_drips(edit self) -> List<Landing> {
   claim result.size <= old @water.drips.size and @water.drips == (old @water.drips)[result.size..]
   claim every i, landing in result { landing.cell == (old @water.drips)[i].cell }
 
+  // None lands in under half a second, and the oldest that's left has fallen for less than that.
+  claim every i in 0..result.size { @ticks - (old @water.drips)[i].left_at_tick >= 30 }
+  claim @water.drips.is_empty() or @ticks - @water.drips[0].left_at_tick < 30
+
   var landings = List<Landing>()
   while @water.drips.first() is some(drip) and @ticks - drip.left_at_tick >= falling_ticks {
     bucket = @lineup.bucket_below(drip.cell)

@@ -63,6 +63,11 @@ pub fn Water.rain_on(edit self, cell: Cell, amount: Milliliters) {
 // Moves water along the cloth. A cell that's asked for more than it has gives what it has.
 pub fn Water.shift(edit self, from: Cell, to: Cell, wanted: Milliliters) {
   claim identical(self, Water { ..old self, cells: @cells })
+  spec moved = if from == to { 0 } else { min(wanted, old @cells[from]) }
+  claim @cells[from] == old @cells[from] - moved and @cells[to] == old @cells[to] + moved
+  claim every other: Cell {
+    other == from or other == to or @cells[other] == old @cells[other]
+  }
 
   amount = min(wanted, @cells[from])
   @cells[from] -= amount
