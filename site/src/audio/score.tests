@@ -163,3 +163,17 @@ test "the heaviest downpour is louder than a drizzle, but never comes near clipp
   expect 0.005 < loudness_of(drizzle) < loudness_of(downpour) / 2.0
   expect loudness_of(downpour) < 0.125 and peak_of(downpour) < 0.451
 }
+
+// A fifth of a second, from speakers that run at this rate.
+fn sampled_at(sample_rate: Int, sound: Sound) -> List<F64> {
+  var synth = Synth(F64(sample_rate))
+  _ = synth.play(Cue { sounds: [], hiss: 0.0, volume: 1.0 })
+  _ = record(edit synth, 2_400)
+  _ = synth.play(Cue { sounds: [sound], hiss: 0.0, volume: 1.0 })
+  record(edit synth, sample_rate / 5)
+}
+
+test "taut cloth is brighter than slack in a telephone headset" {
+  (slack, taut) = (sampled_at(8_000, drop_on(45, 0)), sampled_at(8_000, drop_on(80, 0)))
+  expect brightness_of(taut) > 1.2 * brightness_of(slack)
+}
