@@ -177,3 +177,28 @@ test "taut cloth is brighter than slack in a telephone headset" {
   (slack, taut) = (sampled_at(8_000, drop_on(45, 0)), sampled_at(8_000, drop_on(80, 0)))
   expect brightness_of(taut) > 1.2 * brightness_of(slack)
 }
+
+const sample_rates = [8_000, 16_000, 22_050, 44_100, 96_000]
+
+test "at any sample rate, every bright drop measures brighter than every dull one" {
+  sample_rate = sample_rates[each(0..sample_rates.size)]
+  measured =
+    List.filled_by(101, tension => brightness_of(sampled_at(sample_rate, drop_on(tension, 0))))
+  expect measured[50..].all(bright => measured[..50].all(dull => bright > 1.1 * dull))
+}
+
+// That's from the broom's lowest thump to a bucket's highest overtone.
+type RingHertz = Int where 60 <= it <= 3_160
+
+test "at any sample rate, a ring has the pitch and the level that it's given" (hertz: RingHertz) {
+  sample_rate = sample_rates[each(0..sample_rates.size)]
+  sound = Sound { pan: 0.0, ring: Partial { hertz: F64(hertz), level: 0.2, seconds: 9.0 } }
+  samples = sampled_at(sample_rate, sound)
+  var cycles = 0
+  for i in 1..samples.size {
+    if samples[i - 1] > 0.0 >= samples[i] { cycles += 1 }
+  }
+
+  // The echo comes after a twenty-fifth of a second.
+  expect (5 * cycles - hertz).abs() <= 5 and 0.17 < peak_of(samples[..sample_rate / 25]) < 0.21
+}
