@@ -14,29 +14,41 @@ pub data Sound {
 
 pub data Partial { hertz: F64 = 440.0, level: F64 = 0.0, seconds: F64 = 0.01 }
 
-// An oscillator or a filter, as two values that chase each other round a circle by `turn` a sample.
-data Resonator { level: F64, fade: F64, turn: F64, value: F64 = 0.0, partner: F64 }
+// A sine wave, as two values that chase each other round by `turn` a sample.
+data Oscillator { level: F64, fade: F64, turn: F64, final_turn: F64, value: F64 = 0.0, partner: F64 }
 
-fn Resonator.new(partial: Partial, rate: F64, partner: F64) -> Resonator {
-  Resonator {
+fn Oscillator.new(partial: Partial, glide: F64, rate: F64) -> Oscillator {
+  Oscillator {
     level: partial.level,
     fade: decay(partial.seconds, rate),
-    turn: turn_for(partial.hertz, rate),
-    partner,
+    turn: 2.0 * half_angle(partial.hertz, rate).sin(),
+    final_turn: 2.0 * half_angle(partial.hertz * glide, rate).sin(),
+    // From this start, `value` swings between -1 and 1 whatever the pitch.
+    partner: half_angle(partial.hertz, rate).cos(),
   }
 }
 
-// The filter would be unstable above a sixth of the sample rate.
-fn turn_for(hertz: F64, rate: F64) -> F64 { 2.0 * (pi * min(hertz / rate, 1.0 / 6.0)).sin() }
+// A state-variable filter. This is its trapezoidal form, which is stable at any pitch.
+data Filter { level: F64, fade: F64, tuning: F64, band: F64 = 0.0, low: F64 = 0.0 }
+
+fn Filter.new(partial: Partial, rate: F64) -> Filter {
+  Filter {
+    level: partial.level,
+    fade: decay(partial.seconds, rate),
+    tuning: half_angle(partial.hertz, rate).tan(),
+  }
+}
+
+// Half of what a pitch turns through in a sample. One that's too high for the rate is lowered.
+fn half_angle(hertz: F64, rate: F64) -> F64 { pi * min(hertz / rate, 0.4) }
 
 // A sound that's being played.
 pub type Voice {
   samples_to_wait: Size,
   left: F64,
   right: F64,
-  ring: Resonator,
-  final_turn: F64,
-  splash: Resonator,
+  ring: Oscillator,
+  splash: Filter,
 }
 
 pub fn Voice.new(sound: Sound, rate: F64) -> Voice {
@@ -44,9 +56,8 @@ pub fn Voice.new(sound: Sound, rate: F64) -> Voice {
     samples_to_wait: (sound.delay_seconds * rate).to_int_clamped(0, 1_000_000),
     left: (sound.pan * pi / 2.0).cos(),
     right: (sound.pan * pi / 2.0).sin(),
-    ring: Resonator(sound.ring, rate, partner: 1.0),
-    final_turn: turn_for(sound.ring.hertz * sound.glide, rate),
-    splash: Resonator(sound.splash, rate, partner: 0.0),
+    ring: Oscillator(sound.ring, sound.glide, rate),
+    splash: Filter(sound.splash, rate),
   }
 }
 
@@ -63,14 +74,14 @@ pub fn Voice.add_to(edit self, edit samples: [F64], edit noise: Noise) {
   edit ring = @ring
   edit splash = @splash
   for frame in start..frames {
-    sample = ring.oscillate(@final_turn) + splash.filter(noise.next())
+    sample = ring.next() + splash.next(noise.next())
     samples[2 * frame] += sample * @left
     samples[2 * frame + 1] += sample * @right
   }
 }
 
-fn Resonator.oscillate(edit self, final_turn: F64) -> F64 {
-  @turn = final_turn + (@turn - final_turn) * @fade
+fn Oscillator.next(edit self) -> F64 {
+  @turn = @final_turn + (@turn - @final_turn) * @fade
   @value += @turn * @partner
   @partner -= @turn * @value
   @level *= @fade
@@ -79,10 +90,11 @@ fn Resonator.oscillate(edit self, final_turn: F64) -> F64 {
 
 // Lets through a broad band of the input. It stops once it has faded, since arithmetic on
 // vanishingly small numbers is slow.
-fn Resonator.filter(edit self, input: F64) -> F64 {
+fn Filter.next(edit self, input: F64) -> F64 {
   if @level < 1e-6 { return 0.0 }
-  @partner += @turn * @value
-  @value += @turn * (input - @partner - 0.7 * @value)
+  passed = (@band + @tuning * (input - @low)) / (1.0 + @tuning * (@tuning + 0.7))
+  @band = 2.0 * passed - @band
+  @low += 2.0 * @tuning * passed
   @level *= @fade
-  @value * @level
+  passed * @level
 }
