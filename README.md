@@ -6,7 +6,7 @@ It's written in Stet, whose pages are experimental.
 
 ## How to use it
 
-- **Listen** starts the sound, and so does your first poke. It goes on in a background tab.
+- **Listen** starts the sound, and so does your first poke. It goes on in a background tab, unless it's so faint that the browser takes the tab for silent.
 - **The broom.** Press and drag on the cloth. Or tab to the picture, move with the arrow keys and hold Space.
 - **The ropes.** Pull a red toggle down to lift and tighten its corner. Water runs toward the low one.
 - **The buckets.** Each rings up a pentatonic scale as it fills. Drag one along the front and sides, or use the left and right arrows. Click it to tip it out.
@@ -19,16 +19,17 @@ Try letting out all four ropes in a downpour, waiting half a minute, and then ha
 
 - Proved: those three amounts always add up to all that has fallen, to the milliliter. None is negative, and no bucket holds more than its capacity. In each tick the total grows by exactly the drops that struck the cloth.
 - Proved: a drip that lands within three cells of a bucket goes into that bucket until it's full, and the ground gets the rest. Tipping out a bucket moves just its water to the ground.
-- Only tested: which way the water runs, that a drip lands after half a second, and that the page prints the right figures.
+- Proved: no drip lands in under half a second, and the oldest one lands once that's up.
+- Only tested: which way the water runs, that no drip is left in the air behind a newer one, and that the page prints the right figures.
 - Water that's falling from the hem counts as the awning's until it lands. The puddles that the page opens with are counted. The rain in the street, and its hiss, are scenery and aren't.
 
 **Each impact's sound is chosen from the tension and the depth where it lands** (site/src/rules/tone.stet and site/src/audio/score.stet).
 
 - Proved: in every tick, each drop's tone is the one for the cell that it strikes, as that cell was just before. It's soft on about 6 mm of water or more, and otherwise bright from 50% tension and dull below that. A bright drop's splash is at least 1 kHz above any other kind's, and a soft tone is quieter than any tone on cloth. At the same tension, more water never gives a louder tone.
-- Proved: each drop is scored as a sound of its own, with its tone's splash and length, and a pitch within a quarter of its tone's. For the same drop at the same depth, more tension raises that sound's pitch.
-- Proved: the synthesizer takes on every sound that it's sent, up to 128 at once. Beyond that, a sound goes missing only if all that are kept are at least as loud. That supposes that their levels are numbers.
-- Only tested: working out the tension, a sound's level, that the page sends each drop's sound to the synthesizer, and that the samples measure as bright, dull or soft, and at the right pitch. So is that a fat drop is louder and a little lower.
-- Only tested: that a downpour crowds out no new drop, at 60 and at 20 frames a second. A slower page sends more sounds at once, and may lose the faintest.
+- Proved: each drop is scored as a sound of its own, with its tone's splash and length, and a starting pitch within a quarter of its tone's. For the same drop at the same depth, more tension raises that sound's pitch.
+- Proved: the synthesizer takes on every sound that it's sent. When it makes room for a block of samples, it leaves a sound out only if more than 128 are due, and all that are kept are at least as loud. That supposes that their levels are numbers. Telling when a sound is due, and playing it until it fades, are only tested.
+- Only tested: working out the tension, a sound's level, that the page sends each drop's sound to the synthesizer, and that the samples measure as bright, dull or soft, and at the right pitch. Bright against dull, and pitch, are measured at 8,000 to 96,000 samples a second. It's also only tested that a fat drop is louder and a little lower.
+- Only tested: that a downpour crowds out no new drop, at 60, 20 and 4 frames a second. On a slower page than that, the rain itself slows down.
 
 **Even the heaviest downpour stays under a safe level** (synth.stet and limiter.stet, in site/src/audio).
 
@@ -37,11 +38,17 @@ Try letting out all four ropes in a downpour, waiting half a minute, and then ha
 - Only tested: that everything goes through the limiter, so that nothing is clipped; that quiet sounds are left alone; and that a full downpour averages under -18 dBFS. Silence would satisfy both proofs, so it's the tests that show that there's any sound.
 - How loud that is in your ears still depends on your device's volume.
 
-It's also proved that no bucket stands in another, and that a bucket's step on the scale never falls as it fills, and rises with each fifth of its capacity. That each bucket plays its own step, at the right pitch, is only tested, as are the cloth's movement, the picture and the controls.
+It's also proved that no two buckets stand under the same part of the hem, and that a bucket's step on the scale never falls as it fills, and rises with each fifth of its capacity. That each bucket plays its own step, at the right pitch, is only tested, as are the cloth's movement, the picture and the controls.
 
-The proofs stop at the synthesizer's samples, and a page test's audio thread makes none. So test/speakers.py runs the built page in Chromium in real time, and listens to what site/src/output.stet sends to the speakers. It tests that the rain is heard in stereo, that the meter moves, that Mute and a volume of 0 silence it, that a poke brings back suspended sound, and that a downpour stays within 0.451, even after Mute and Listen are pressed in quick turns. It measures levels, and not pitch. No other browser has been tried, and the sound was tuned by measurement and not by ear.
+The proofs stop at the synthesizer's samples, and a page test's audio thread makes none. So test/speakers.py runs the built page in Chromium in real time, and listens to what site/src/output.stet sends to the speakers. It tests that the rain is heard in stereo, that the meter moves, that Mute and a volume of 0 silence it, that a first poke starts it from any device, that a poke brings back suspended sound, that nothing is saved up while the sound is held up, that the buckets ring the notes that they show, and that a downpour stays within 0.451, even after Mute and Listen are pressed in quick turns. No other browser has been tried, and the sound was tuned by measurement and not by ear.
 
 Checked at run time: that the page sends a volume from 0 to 1. So are the indexes and sums in the simulation and the picture, which aren't proved never to panic.
+
+## Questions for the owner
+
+- **Should "a safe level" limit the average too?** It's taken to mean the peak. The proofs would permit a steady tone at the ceiling, and only a test holds a downpour's average under -18 dBFS. A second, slower limiter could enforce that, and would flatten the gusts.
+- **Should very faint rain go on in a background tab?** Chromium all but stops the timers of a tab that it finds silent. A drizzle goes on at a volume of 10%, and stops at 5%. Timing the rain from the audio thread would avoid that, and would use more battery.
+- **Is falling water the awning's?** It's counted there for the half second that it falls. It could have a line of its own.
 
 ## The code
 
@@ -49,7 +56,7 @@ Checked at run time: that the page sends a volume from 0 to 1. So are the indexe
     stet test           # the page tests need Chromium
     stet test --scripts # also listens to the built page, which needs Python 3.10 or later
     stet prove
-    stet release        # writes the site to site/dist
+    stet release        # writes the site to site/dist, which needs https for its sound
 
 In site/src:
 
