@@ -15,7 +15,14 @@ pub data Sound {
 pub data Partial { hertz: F64 = 440.0, level: F64 = 0.0, seconds: F64 = 0.01 }
 
 // A sine wave, as two values that chase each other round by `turn` a sample.
-data Oscillator { level: F64, fade: F64, turn: F64, final_turn: F64, value: F64 = 0.0, partner: F64 }
+data Oscillator {
+  level: F64,
+  fade: F64,
+  turn: F64,
+  final_turn: F64,
+  value: F64 = 0.0,
+  partner: F64,
+}
 
 fn Oscillator.new(partial: Partial, glide: F64, rate: F64) -> Oscillator {
   Oscillator {
@@ -43,13 +50,7 @@ fn Filter.new(partial: Partial, rate: F64) -> Filter {
 fn half_angle(hertz: F64, rate: F64) -> F64 { pi * min(hertz / rate, 0.4) }
 
 // A sound that's being played.
-pub type Voice {
-  samples_to_wait: Size,
-  left: F64,
-  right: F64,
-  ring: Oscillator,
-  splash: Filter,
-}
+pub type Voice { samples_to_wait: Size, left: F64, right: F64, ring: Oscillator, splash: Filter }
 
 pub fn Voice.new(sound: Sound, rate: F64) -> Voice {
   Voice {
