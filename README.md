@@ -31,7 +31,7 @@ Try letting out all four ropes in a downpour, waiting half a minute, and then ha
 - Only tested: working out the tension, a sound's level, that the page sends each drop's sound to the synthesizer, and that the samples measure as bright, dull or soft, and at the right pitch. Bright against dull, and pitch, are measured at 8,000 to 96,000 samples a second. It's also only tested that a fat drop is louder and a little lower.
 - Only tested: that a downpour crowds out no new drop, at 60, 20 and 4 frames a second. On a slower page than that, the rain itself slows down.
 
-**Even the heaviest downpour stays under a safe level** (synth.stet and limiter.stet, in site/src/audio).
+**Even the heaviest downpour stays under a safe level** (synth.stet and limiter.stet, in site/src/audio). The safe level limits the peak. A downpour's average is tested, and has no limiter of its own.
 
 - Proved: whatever the synthesizer is asked to play, it never panics, and every sample that it writes is a number within half of full scale (-6 dBFS). That holds because each sample is checked as it's written, and would be clipped.
 - Proved: the limiter and the volume leave both ears within 0.451 of full scale, given any mix of up to a million times full scale.
@@ -44,11 +44,17 @@ The proofs stop at the synthesizer's samples, and a page test's audio thread mak
 
 Checked at run time: that the page sends a volume from 0 to 1. So are the indexes and sums in the simulation and the picture, which aren't proved never to panic.
 
-## Questions for the owner
+## Playing by itself
 
-- **Should "a safe level" limit the average too?** It's taken to mean the peak. The proofs would permit a steady tone at the ceiling, and only a test holds a downpour's average under -18 dBFS. A second, slower limiter could enforce that, and would flatten the gusts.
-- **Should very faint rain go on in a background tab?** Chromium all but stops the timers of a tab that it finds silent. A drizzle goes on at a volume of 10%, and stops at 5%. Timing the rain from the audio thread would avoid that, and would use more battery.
-- **Is falling water the awning's?** It's counted there for the half second that it falls. It could have a line of its own.
+Three controls keep the page changing, and end it. Each takes effect at once, works when muted or in a background tab, and never starts the sound. All are off at first.
+
+**The rain is never stronger than the Rain slider's setting.** With Passing showers on, its strength wanders between the setting and a quarter of that, rounded up. It moves two points a second at most, and reaches both ends in any ten minutes. The switch and the slider both put it back at the setting. The handle stays put, while its word, the drops and the street follow what's falling.
+
+**A bucket tips itself only when it's full,** and has been for three seconds with Buckets tip when full on. One that's held, by a pointer or by Space, waits until it's let go. Emptying it or turning the switch off cancels the wait.
+
+**Left alone in the last five minutes of Rain ends in, the rain never grows stronger, and no drop falls after 0:00.** In those minutes the showers stop wandering, no bucket tips itself, and what falls is the strength times the time left over five minutes, rounded up. At 0:00 Rain goes to 0, both switches go off, and the choice returns to Never.
+
+**The countdown keeps real time,** even while the device sleeps, and missed rain is never made up. Very faint or muted rain may stall in a background tab, since the browser all but stops a silent tab's timers, but the countdown loses no time by it.
 
 ## The code
 
