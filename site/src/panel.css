@@ -10,6 +10,7 @@
   font-size: 0.875rem;
 }
 
+@media (width > 66rem) { .panel { row-gap: 0.5rem } }
 @media (max-width: 66rem) { .panel { grid-template-columns: 1fr 1fr } }
 @media (max-width: 38rem) { .panel { grid-template-columns: 1fr } }
 

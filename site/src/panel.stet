@@ -3,6 +3,7 @@ import icons { Icon }
 import ./audio/limiter { ceiling }
 import ./rules/ropes { Percent }
 import ./rules/weather { rain_name, wind_name }
+import ./evening_controls { EveningControls }
 import ./figures { DrummingFigures, Ledger }
 import ./output
 import ./speaker
@@ -18,6 +19,7 @@ pub view Panel() {
       <SoundSwitch/>
     </header>
     <Sliders/>
+    <EveningControls/>
     <DrummingFigures/>
     <Ledger/>
   </div>
@@ -66,7 +68,7 @@ view Sliders() {
   <div class="sliders">
     <Slider
       label="Rain"
-      percent={@sky.rain}
+      percent={state.evening.showers.setting}
       words={rain_name(@sky.rain)}
       on.slide={state.set_rain(value)}
     />

@@ -3,6 +3,7 @@ import browser
 import ./audio/score { Score, hiss_of, slosh, thump }
 import ./audio/voice { Sound }
 import ./rules/drumming { Drumming }
+import ./rules/evening { Evening }
 import ./rules/tone { Timbre }
 import ./rules/water { Tally }
 import ./speaker
@@ -14,6 +15,7 @@ import ./rules/ropes { Corner, Percent }
 import ./rules/shelter { Shelter }
 
 pub var shelter = Shelter.after_rain(Random.below(1_000_000))
+pub var evening = Evening(@shelter.weather.rain, Clock.now(), Random.below(1_000_000))
 pub var traces = Traces()
 pub var has_poked = false
 
@@ -40,6 +42,7 @@ const longest_gap_ms = 250.0
 
 // Frames and a hidden tab's timer both call this, and no time is counted twice.
 pub fn advance_to(now_ms: F64) {
+  advance_evening()
   from_ms = @advanced_to_ms else now_ms
   @advanced_to_ms = max(from_ms, now_ms)
   @spare_ticks += (now_ms - from_ms).clamp(0.0, longest_gap_ms) * F64(ticks_per_second) / 1000.0
@@ -63,13 +66,26 @@ pub fn advance_to(now_ms: F64) {
   if ticks > 0 { play(sounds) }
 }
 
+// This comes before any ticks, and before a control changes, so that neither is taken to have
+// happened earlier than it did.
+fn advance_evening() {
+  @evening.advance_to(Clock.now())
+  @shelter.weather.rain = @evening.rain()
+}
+
+fn change_evening(change: fn(edit Evening)) {
+  advance_evening()
+  change(edit @evening)
+  @shelter.weather.rain = @evening.rain()
+}
+
 fn play(take sounds: List<Sound>) {
   speaker.play(sounds, hiss_of(@shelter.weather, @shelter.ticks))
 }
 
-// A hidden tab gets no frames, but someone may be listening to it while they work.
+// A hidden tab gets no frames, but someone may be listening, or have left it to play by itself.
 task rain_while_hidden {
-  run while speaker.is_on
+  run while speaker.is_on or @evening.has_anything_on()
 
   loop {
     await sleep(50ms)
@@ -77,7 +93,9 @@ task rain_while_hidden {
   }
 }
 
-pub fn set_rain(rain: Percent) { @shelter.weather.rain = rain }
+pub fn set_rain(rain: Percent) { change_evening((edit it) => it.showers.set(rain)) }
+
+pub fn switch_showers(is_on: Bool) { change_evening((edit it) => it.showers.switch(is_on)) }
 
 pub fn set_wind(wind: Percent) { @shelter.weather.wind = wind }
 
