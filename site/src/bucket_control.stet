@@ -19,14 +19,43 @@ fn point_of(event: PointerEvent) -> Point { Point { x: event.client_x, y: event.
 pub view BucketControl(bucket: Bucket) {
   var grip: Grip? = none
   var was_dragged = false
+  var pressing_pointers: List<Int> = []
+  var is_space_held = false
   live pail = pail_at(percentages, bucket, state.shelter.lineup.spot_of(bucket))
   live label_shift = middle_in_view(percentages, state.shelter.lineup, bucket) - @pail.foot.x
   live held = state.shelter.water.held_by(bucket)
+
+  fn report_hold() {
+    state.hold_bucket(bucket, @is_space_held or not @pressing_pointers.is_empty())
+  }
+
+  fn set_space_held(is_held: Bool) {
+    @is_space_held = is_held
+    report_hold()
+  }
 
   fn grab(event: PointerEvent) {
     if event.button != 0 { return }
     @grip = Grip { pointer: event.id, grabbed_at: point_of(event), stood_at: @pail.foot.x }
     @was_dragged = false
+    @pressing_pointers.push(event.id)
+    report_hold()
+  }
+
+  fn let_go(event: PointerEvent) {
+    @grip = none
+    @pressing_pointers.retain(pointer => pointer != event.id)
+    report_hold()
+  }
+
+  // A key or a button that's let go in another window is never reported.
+  task let_go_when_away {
+    loop {
+      await Window.wait_for(["blur"])
+      @grip = none
+      @pressing_pointers.clear()
+      set_space_held(false)
+    }
   }
 
   fn drag(event: PointerEvent) {
@@ -53,8 +82,11 @@ pub view BucketControl(bucket: Bucket) {
     style.z-index="{nearness_of(state.shelter.lineup, bucket)}"
     on.pointerdown={grab(event)}
     on.pointermove={drag(event)}
-    on.pointerup={@grip = none}
-    on.pointercancel={@grip = none}
+    on.pointerup={let_go(event)}
+    on.pointercancel={let_go(event)}
+    on.keydown.space={set_space_held(true)}
+    on.keyup={if event.key == " " { set_space_held(false) }}
+    on.blur={set_space_held(false)}
     on.keydown.left.prevent={state.nudge_bucket(bucket, is_rightward: false)}
     on.keydown.right.prevent={state.nudge_bucket(bucket, is_rightward: true)}
     on.click={

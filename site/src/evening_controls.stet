@@ -8,6 +8,11 @@ pub view EveningControls() {
       is_on={state.evening.showers.is_on}
       on.flip={state.switch_showers(value)}
     />
+    <Switch
+      label="Buckets tip when full"
+      is_on={state.evening.tipper.is_on}
+      on.flip={state.switch_tipping(value)}
+    />
   </div>
 }
 

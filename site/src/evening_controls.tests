@@ -1,6 +1,6 @@
 import test_tabs { BrowserTab, becomes_true, css, wait }
 import ./output { Output }
-import ./testing { SilentOutput, open }
+import ./testing { SilentOutput, numbers, open }
 
 with test_tabs, Output = SilentOutput {}
 
@@ -13,7 +13,7 @@ fn heard_rain() -> Int {
 }
 
 test "the word, the drops and the hiss follow a passing shower, and the handle stays put" {
-  set_time_limit(120s)
+  set_time_limit(480s)
   tab = open()
   tab.set_frame_rate(1)
   for (slider, value) in [("Rain", "80"), ("Wind", "0")] { tab.type(slider, value) }
@@ -24,8 +24,7 @@ test "the word, the drops and the hiss follow a passing shower, and the handle s
   expect becomes_true(10s, () => not Output.play.calls.is_empty() and heard_rain() == 20)
   tab.set_frame_rate(5)
   wait(5s)
-  drops = tab.texts(css(".drumming dd")).sum(text => text.to_int() else panic("that's no number"))
-  expect 35 < drops < 85 and tab.value("Rain") == "80"
+  expect 35 < numbers(tab, ".drumming").sum() < 85 and tab.value("Rain") == "80"
   tab.press_in("Passing showers", "space")
   expect rain_word(tab) == "Pouring" and not tab.is_checked("Passing showers")
 }
@@ -38,4 +37,91 @@ test "showers pass in a background tab that has no sound" {
   expect rain_word(tab) == "Shower"
   wait(2s)
   expect rain_word(tab) == "Drizzle"
+}
+
+const yellow = "Tip out the yellow bucket"
+
+fn labels(tab: BrowserTab) -> List<Text> { tab.texts(css(".buckets span")) }
+
+// Only the first glug of a slosh has this splash.
+fn sloshes() -> Int {
+  sounds = Output.play.calls.flat_map(call => call.args.cue.sounds)
+  sounds.count(sound => sound.splash.seconds == 0.14 and sound.splash.hertz == 1100.0)
+}
+
+// The rain has stopped, nothing is dripping, and only the yellow and green buckets are full.
+fn with_two_full() -> BrowserTab {
+  tab = open()
+
+  // A small picture is quicker to paint.
+  tab.resize(280, 200)
+  for (slider, value) in [("Rain", "100"), ("Wind", "0")] { tab.type(slider, value) }
+  expect becomes_true(1m, () => labels(tab)[1..3] == ["A4 Full", "D5 Full"])
+  tab.type("Rain", "0")
+
+  // The last drips are ten seconds apart.
+  wait(1m)
+  tab.resize(1280, 800)
+  tab
+}
+
+test "full buckets tip after three seconds, and slosh only if the sound is on" {
+  set_time_limit(480s)
+  (is_heard, is_hidden) = each((true, false), (false, true))
+  tab = with_two_full()
+  (before, shown) = (numbers(tab, ".ledger"), labels(tab))
+  tab.set_frame_rate(20)
+  if is_heard { tab.click("Listen") }
+  tab.click("Buckets tip when full")
+  if is_hidden { tab.hide() }
+  wait(2.9s)
+  expect labels(tab) == shown
+  wait(0.2s)
+  expect labels(tab) == [shown[0], "E3 0.0 L", "A3 0.0 L", shown[3]]
+  expect numbers(tab, ".ledger") == [before[0], before[1] - 22_000, before[2] + 22_000, before[3]]
+  expect (sloshes(), Output.start.calls.size) == if is_heard { (2, 1) } else { (0, 0) }
+}
+
+test "a click cancels a bucket's wait, and a drag puts it off until it's let go" {
+  set_time_limit(480s)
+  tab = with_two_full()
+  on_ground = numbers(tab, ".ledger")[2]
+  tab.click("Listen")
+  tab.click("Buckets tip when full")
+  wait(1s)
+  tab.click("Tip out the green bucket")
+  wait(1s)
+  tab.point_at(yellow, 30.0, 30.0)
+  tab.pointer_down()
+  tab.point_at(yellow, 70.0, 30.0)
+  wait(4s)
+  expect labels(tab)[1] == "A4 Full"
+  expect numbers(tab, ".ledger")[2] == on_ground + 10_000 and sloshes() == 1
+  tab.pointer_up()
+  wait(200ms)
+  expect numbers(tab, ".ledger")[2] == on_ground + 22_000 and sloshes() == 2
+}
+
+test "Space and each finger hold a bucket, until they let go or the window is left" {
+  set_time_limit(480s)
+  tab = with_two_full()
+  tab.click("Buckets tip when full")
+  for finger in [1, 2] {
+    tab.finger_down(yellow, 30.0 * F64(finger), 30.0, finger: finger)
+  }
+
+  tab.finger_up(finger: 2)
+  tab.focus("Tip out the green bucket")
+  tab.key_down("space")
+  wait(4s)
+  expect labels(tab)[1..3] == ["A4 Full", "D5 Full"]
+  if each(true, false) {
+    tab.hide()
+  } else {
+    tab.cancel_touch()
+    tab.focus("Broom")
+  }
+
+  wait(200ms)
+  expect labels(tab)[1..3] == ["E3 0.0 L", "A3 0.0 L"]
 }

@@ -1,14 +1,7 @@
 import test_tabs { BrowserTab, css, wait }
-import ./testing { open }
+import ./testing { numbers, open }
 
 with test_tabs
-
-// The figures in a list, with liters read as milliliters.
-fn numbers(tab: BrowserTab, list: Str) -> List<Int> {
-  tab.texts(css("{list} dd")).map(text => {
-    text.replace(" L", "").replace(".", "").replace(",", "").to_int() else panic("that's no number")
-  })
-}
 
 test "the ledger adds up through a downpour" {
   set_time_limit(120s)

@@ -69,8 +69,9 @@ pub fn advance_to(now_ms: F64) {
 // This comes before any ticks, and before a control changes, so that neither is taken to have
 // happened earlier than it did.
 fn advance_evening() {
-  @evening.advance_to(Clock.now())
+  due = @evening.advance_to(Clock.now(), @shelter.water)
   @shelter.weather.rain = @evening.rain()
+  for bucket in due { tip_out(bucket) }
 }
 
 fn change_evening(change: fn(edit Evening)) {
@@ -97,6 +98,8 @@ pub fn set_rain(rain: Percent) { change_evening((edit it) => it.showers.set(rain
 
 pub fn switch_showers(is_on: Bool) { change_evening((edit it) => it.showers.switch(is_on)) }
 
+pub fn switch_tipping(is_on: Bool) { change_evening((edit it) => it.tipper.switch(is_on)) }
+
 pub fn set_wind(wind: Percent) { @shelter.weather.wind = wind }
 
 pub fn aim_broom(place: Place) { @shelter.broom.aim_at(place) }
@@ -111,6 +114,8 @@ pub fn push_broom() {
 pub fn let_broom_down() { @shelter.broom.let_down() }
 
 pub fn haul(corner: Corner, tightness: Percent) { @shelter.ropes.set(corner, tightness) }
+
+pub fn hold_bucket(bucket: Bucket, is_held: Bool) { @evening.tipper.hold(bucket, is_held) }
 
 pub fn move_bucket(bucket: Bucket, spot: Spot) { @shelter.lineup.move(bucket, spot) }
 
