@@ -3,8 +3,9 @@ import widgets/tooltips
 import ./output { BrowserOutput, Output }
 import ./panel { Panel }
 import ./scene { Scene }
+import ./wall_clock { DeviceClock, WallClock }
 
-with Output = BrowserOutput {}
+with Output = BrowserOutput {}, WallClock = DeviceClock {}
 
 const config = site.Config { base: "./" }
 

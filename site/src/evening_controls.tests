@@ -1,13 +1,13 @@
-import test_tabs { BrowserTab, becomes_true, css, wait }
+import test_tabs { BrowserTab, becomes_true, css, role, wait }
 import ./output { Output }
 import ./testing { SilentOutput, numbers, open }
 
 with test_tabs, Output = SilentOutput {}
 
-fn rain_word(tab: BrowserTab) -> Text { tab.texts(css(".slider span"))[0] }
+pub fn rain_word(tab: BrowserTab) -> Text { tab.texts(css(".slider span"))[0] }
 
 // The strength of the rain that's heard, worked back from its hiss in still air.
-fn heard_rain() -> Int {
+pub fn heard_rain() -> Int {
   hiss = Output.play.calls[Output.play.calls.size - 1].args.cue.hiss
   (((hiss / 0.0022).powi(2) - 4.0) / 0.04).sqrt().round().to_int_clamped(0, 100)
 }
@@ -124,4 +124,27 @@ test "Space and each finger hold a bucket, until they let go or the window is le
 
   wait(200ms)
   expect labels(tab)[1..3] == ["E3 0.0 L", "A3 0.0 L"]
+}
+
+pub fn time_left(tab: BrowserTab) -> List<Text> { tab.texts(role(:timer)) }
+
+pub fn is_all_off(tab: BrowserTab) -> Bool {
+  not tab.is_checked("Passing showers")
+    and not tab.is_checked("Buckets tip when full")
+    and tab.value("Rain ends in") == "endless"
+    and time_left(tab).is_empty()
+}
+
+test "each length starts afresh, Never cancels, and none starts the sound" {
+  tab = open()
+  expect is_all_off(tab) and tab.value("Rain") == "40"
+  for minutes in [15, 60, 30] {
+    tab.type("Rain ends in", "{minutes} minutes")
+    expect time_left(tab) == ["{minutes}:00"]
+    wait(1.5s)
+    expect time_left(tab) == ["{minutes - 1}:59"]
+  }
+
+  tab.type("Rain ends in", "Never")
+  expect is_all_off(tab) and Output.start.calls.is_empty()
 }

@@ -2,6 +2,7 @@
 import browser
 import ./audio/score { Score, hiss_of, slosh, thump }
 import ./audio/voice { Sound }
+import ./rules/countdown { Countdown, Length }
 import ./rules/drumming { Drumming }
 import ./rules/evening { Evening }
 import ./rules/tone { Timbre }
@@ -13,9 +14,10 @@ import ./rules/flow { ticks_per_second }
 import ./rules/grid { Place }
 import ./rules/ropes { Corner, Percent }
 import ./rules/shelter { Shelter }
+import ./wall_clock { WallClock }
 
 pub var shelter = Shelter.after_rain(Random.below(1_000_000))
-pub var evening = Evening(@shelter.weather.rain, Clock.now(), Random.below(1_000_000))
+pub var evening = Evening(@shelter.weather.rain, WallClock.now(), Random.below(1_000_000))
 pub var traces = Traces()
 pub var has_poked = false
 
@@ -63,13 +65,15 @@ pub fn advance_to(now_ms: F64) {
     if @shelter.ticks % ticks_between_figures == 0 { @figures = current_figures() }
   }
 
+  // The device may sleep through the end at any moment, and a stale total would grow on waking.
+  if @evening.countdown.left is not none { @figures.tally = @shelter.water.tally() }
   if ticks > 0 { play(sounds) }
 }
 
 // This comes before any ticks, and before a control changes, so that neither is taken to have
 // happened earlier than it did.
 fn advance_evening() {
-  due = @evening.advance_to(Clock.now(), @shelter.water)
+  due = @evening.advance_to(WallClock.now(), @shelter.water)
   @shelter.weather.rain = @evening.rain()
   for bucket in due { tip_out(bucket) }
 }
@@ -99,6 +103,10 @@ pub fn set_rain(rain: Percent) { change_evening((edit it) => it.showers.set(rain
 pub fn switch_showers(is_on: Bool) { change_evening((edit it) => it.showers.switch(is_on)) }
 
 pub fn switch_tipping(is_on: Bool) { change_evening((edit it) => it.tipper.switch(is_on)) }
+
+pub fn end_rain_in(length: Length) {
+  change_evening((edit it) => { it.countdown = Countdown(length) })
+}
 
 pub fn set_wind(wind: Percent) { @shelter.weather.wind = wind }
 

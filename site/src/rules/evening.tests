@@ -80,3 +80,81 @@ test "a bucket that's refilled at once waits its three seconds again" {
     expect evening.run(2.9s, edit water).is_empty() and evening.run(0.1s, edit water) == [:white]
   }
 }
+
+// Returns the rain that's falling then.
+fn Evening.run_until_left(edit self, left: Duration, edit water: Water) -> Int {
+  expect @run((@countdown.left else panic("there's no countdown")) - left, edit water).is_empty()
+  @rain()
+}
+
+test "the rain dies away over the last five minutes, and then the setting goes to 0" {
+  var evening = Evening(80, dusk, 1), water = Water()
+  evening.countdown = Countdown(:quarter_hour)
+  for (left, rain) in [
+    (10m, 80),
+    (5m, 80),
+    (150.1s, 41),
+    (150s, 40),
+    (30s, 8),
+    (1s, 1),
+    (0.1s, 1),
+  ] {
+    expect evening.run_until_left(left, edit water) == rain and evening.showers.setting == 80
+  }
+
+  expect evening.run_until_left(0s, edit water) == 0 and evening.showers.setting == 0
+  expect evening.countdown.length == :endless
+}
+
+// Rain is 80, both switches are on, and the strength was 60 with 5:00 left. The green bucket filled
+// with 4:00 left, and now there's 2:30.
+fn half_faded() -> (Evening, Water) {
+  for seed in 0..1_000 {
+    var evening = Evening(80, dusk, seed), water = Water()
+    evening.showers.switch(true)
+    evening.tipper.switch(true)
+    evening.countdown = Countdown(:quarter_hour)
+    if evening.run_until_left(5m, edit water) != 60 { continue }
+    _ = evening.run_until_left(4m, edit water)
+    pour(edit water, :green, 10_000)
+    expect evening.run_until_left(150s, edit water) == 30
+    return (evening, water)
+  }
+
+  panic("no shower was at 60")
+}
+
+test "in the last five minutes the showers stand still, and no bucket tips then or afterward" {
+  var (evening, water) = half_faded()
+  expect evening.run_until_left(1m, edit water) == 12
+  expect evening.run(2m, edit water).is_empty()
+  expect evening.rain() == 0 and not evening.showers.is_on and not evening.tipper.is_on
+}
+
+test "moving the slider in the fade changes what falls, and not when it ends" {
+  var (evening, water) = half_faded()
+  evening.showers.set(100)
+  expect evening.rain() == 50
+  for (time, rain) in [(149.9s, 1), (0.1s, 0)] {
+    expect evening.run(time, edit water).is_empty() and evening.rain() == rain
+  }
+}
+
+test "calling off the fade brings back the showers, and tips the bucket that was waiting" {
+  var (evening, water) = half_faded()
+  evening.countdown = each(Countdown(:endless), Countdown(:half_hour))
+  expect evening.rain() == 60
+  expect evening.run(3s, edit water) == [:green] and evening.rain() != 60
+}
+
+test "a clock that's set back neither strengthens the fading rain nor puts off its end" {
+  var (evening, water) = half_faded()
+  expect evening.advance_to(dusk - 1h, water).is_empty() and evening.rain() == 30
+  expect evening.run(150s, edit water).is_empty() and evening.rain() == 0
+}
+
+test "sleeping through the end tips no bucket" {
+  var evening = tipping()
+  evening.countdown = Countdown(:hour)
+  expect evening.advance_to(dusk + each(55m, 1h, 9_000h), holding([16_000, 0, 0, 0])).is_empty()
+}

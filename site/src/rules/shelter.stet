@@ -85,6 +85,7 @@ spec fn have_landed(landings: [Landing], before: Water, after: Water) -> Bool {
 pub fn Shelter.tick(edit self) -> Happenings {
   // The drops that are heard are exactly the drops that are counted.
   claim @water.fallen == old @water.fallen + result.impacts.sum(impact => impact.drop.amount)
+  claim if @weather.rain == 0 { result.impacts.is_empty() }
 
   // Each one sounds of the cloth and the water that it meets.
   claim have_own_tones(result.impacts, @cloth, @water.cells)
@@ -106,6 +107,7 @@ pub fn Shelter.tick(edit self) -> Happenings {
 
 fn Shelter.catch_rain(edit self) -> List<Impact> {
   claim @water.fallen == old @water.fallen + result.sum(impact => impact.drop.amount)
+  claim if @weather.rain == 0 { result.is_empty() }
   claim have_own_tones(result, @cloth, @water.cells)
 
   drops = @weather.drops(@ticks, edit @rng)

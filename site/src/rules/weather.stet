@@ -47,7 +47,9 @@ const chances = 24
 pub fn Weather.drops(self, tick: Int, edit rng: Rng) -> List<Drop> {
   // So every drop lands on the awning, and is a DropSize.
   claim never panics
+  claim if @rain == 0 { result.is_empty() }
 
+  if @rain == 0 { return [] }
   flurry = 1.0 + @gust(tick) - 0.55 * F64(@wind) / 100.0
   likelihood = @drops_per_second() * flurry / F64(ticks_per_second * chances)
   var drops = List<Drop>()

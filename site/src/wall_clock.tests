@@ -1,0 +1,89 @@
+import test_tabs { css, wait }
+import ./evening_controls { heard_rain, is_all_off, rain_word, time_left }
+import ./output { Output }
+import ./testing { SilentOutput, numbers, open }
+
+with test_tabs, Output = SilentOutput {}, WallClock = StoppedClock {}
+
+// It moves only when a test moves it.
+shared type StoppedClock { time: Moment = Moment.epoch() }
+
+StoppedClock is WallClock {
+  fn now(self) -> Moment { @time }
+}
+
+// The page gets no time at all, and then one frame.
+fn sleep_for(time: Duration) {
+  WallClock.time += time
+  wait(200ms)
+}
+
+test "the rain dies away while its handle stays put, and can be brought back" {
+  tab = open()
+  for (slider, value) in [("Rain", "80"), ("Wind", "0")] { tab.type(slider, value) }
+  tab.click("Listen")
+  tab.type("Rain ends in", "15 minutes")
+  for (time, left, rain, word) in [
+    (10m, "5:00", 80, "Pouring"),
+    (150s, "2:30", 40, "Shower"),
+    (2m, "0:30", 8, "Drizzle"),
+    (29s, "0:01", 1, "Drizzle"),
+  ] {
+    sleep_for(time)
+    expect time_left(tab) == [left] and heard_rain() == rain and rain_word(tab) == word
+    expect tab.value("Rain") == "80"
+  }
+
+  sleep_for(1s)
+  expect is_all_off(tab) and tab.value("Rain") == "0" and rain_word(tab) == "Stopped"
+  fallen = numbers(tab, ".ledger")[3]
+  wait(3s)
+  expect numbers(tab, ".ledger")[3] == fallen
+  tab.type("Rain", "40")
+  wait(3s)
+  expect heard_rain() == 40 and numbers(tab, ".ledger")[3] > fallen
+}
+
+test "the countdown goes on while the device sleeps, and no rain is made up" {
+  set_time_limit(120s)
+  tab = open()
+  for control in ["Listen", "Passing showers", "Buckets tip when full"] { tab.click(control) }
+  for rope in ["Back left rope", "Back right rope"] { tab.type(rope, "100") }
+  tab.type("Rain ends in", "15 minutes")
+
+  // This puts the frames out of step with the times when the figures are usually copied.
+  tab.set_frame_rate(20)
+  wait(each(300ms, 350ms))
+  tab.set_frame_rate(5)
+  sleep_for(1m)
+  before_nap = numbers(tab, ".ledger")[3]
+  sleep_for(4m)
+  (fallen, cues) = (numbers(tab, ".ledger")[3], Output.play.calls.size)
+
+  // A second of this shower is over half a liter.
+  expect time_left(tab) == ["10:00"] and fallen - before_nap < 250
+  sleep_for(20m)
+  expect is_all_off(tab) and tab.texts(css(".slider span")) == ["Stopped", "Breezy", "85%"]
+  wait(3s)
+  expect numbers(tab, ".ledger")[3] == fallen
+
+  // The awning is still heard to drip. Only a raindrop's splash lasts 7 ms.
+  sounds = Output.play.calls[cues..].flat_map(call => call.args.cue.sounds)
+  expect sounds.size > 10 and sounds.all(sound => sound.splash.seconds != 0.007)
+}
+
+test "the rain ends in a background tab that has no sound" {
+  tab = open()
+  tab.type("Rain ends in", "30 minutes")
+  tab.hide()
+  sleep_for(30m)
+  expect is_all_off(tab) and tab.value("Rain") == "0"
+}
+
+test "a choice that's made on waking, before any frame, isn't charged for the sleep" {
+  tab = open()
+  WallClock.time += 1h
+  tab.type("Rain ends in", "15 minutes")
+  sleep_for(1s)
+  expect time_left(tab) == ["14:59"]
+}
