@@ -41,6 +41,30 @@ test "a phone that's held sideways can scroll down to the controls" {
   expect tab.bounding_box("Listen").y < 260.0
 }
 
+test "a phone that's held sideways shows Listen, and each label is on its bucket" {
+  tab = open()
+  tab.resize(844, 390)
+  listen = tab.bounding_box("Listen")
+  expect listen.y + listen.height <= 390.0
+  for color in ["red", "yellow", "green", "white"] {
+    bucket = tab.bounding_box("Tip out the {color} bucket")
+    for line in tab.bounding_boxes(css("#bucket-{color} > *")) {
+      expect bucket.y < line.y and line.y + line.height <= bucket.y + bucket.height
+      expect line.height > 10.0
+    }
+  }
+}
+
+test "with a countdown showing, the page still fits a laptop, and the width of a phone" {
+  tab = open()
+  tab.type("Rain ends in", "60 minutes")
+  expect tab.bounding_box(css("main")).height == 800.0
+  for width in [1280, 844, 280] {
+    tab.resize(width, 800)
+    expect not tab.overflows_horizontally(css("html"))
+  }
+}
+
 // A finger on the picture works the broom, so only the panel can scroll the page.
 test "a window of any shape shows enough of the panel for a finger" {
   set_time_limit(120s)

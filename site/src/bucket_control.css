@@ -1,6 +1,7 @@
 button {
   position: absolute;
   translate: -50% -94%;
+  container-type: size;
   min-height: 0;
   padding: 0;
   background: none;
@@ -24,6 +25,8 @@ button::before {
 }
 
 button:active { cursor: grabbing }
-span { display: block; padding-top: 12% }
-b { display: block; font: 700 clamp(0.8rem, 1.8vw, 1.6rem) / 1.1 var(--font-heading) }
-small { color: inherit; font-size: clamp(0.6rem, 1.05vw, 0.9rem); font-variant-numeric: tabular-nums }
+
+/* The label shrinks to fit a low bucket. */
+span { display: grid; padding-top: min(10%, 18cqh) }
+b { font: 700 min(clamp(0.8rem, 1.8vw, 1.6rem), 41cqh) / 1.05 var(--font-heading) }
+small { color: inherit; font-size: min(clamp(0.6rem, 1.05vw, 0.9rem), 32cqh); font-variant-numeric: tabular-nums }

@@ -20,6 +20,14 @@ p { margin: 0; color: var(--quiet); font-size: 0.8rem; line-height: 1.35 }
 
 .switch { display: flex; gap: 0.9rem; align-items: center; margin-top: 0.2rem }
 .switch button { flex: none; width: 6.8rem }
+
+/* A low window shows only the top of the panel, so Listen goes there. */
+@media (max-height: 32rem) {
+  .panel { padding-top: 0.5rem }
+  header { align-self: start }
+  .switch { order: -1; margin: 0 0 0.8rem }
+}
+
 .level { flex: 1; height: 6px; overflow: hidden; border-radius: 3px; background: var(--track) }
 .level div { height: 100%; background: #7fd0a4 }
 
