@@ -1,4 +1,4 @@
-import test_tabs { BrowserTab, TestColor, css, wait }
+import test_tabs { BrowserTab, TestColor, becomes_true, css, wait }
 import ./testing { open }
 
 with test_tabs
@@ -12,11 +12,11 @@ fn middle_of(tab: BrowserTab, bucket: Str) -> F64 {
   box.x + box.width / 2.0
 }
 
-// Whether the green bucket is painted blue at this share of its height.
+// Whether the green bucket is painted in its deeper, wet green at this share of its height.
 fn is_wet_at(tab: BrowserTab, share: F64) -> Bool {
   box = tab.bounding_box(green)
   color = tab.color_at(css("#picture"), box.x + 0.4 * box.width, box.y + (1.0 - share) * box.height)
-  color.b > color.g
+  Int(color.g) > 4 * Int(color.r)
 }
 
 // Raising the back of the awning sends its puddles over the front.
@@ -208,4 +208,38 @@ test "a tall bucket behind a short one isn't painted in its mouth" {
   wait(400ms)
   box = tab.bounding_box(green)
   expect painted_at(tab, box.x + 0.7 * box.width, box.y - 0.06 * box.height) == :green
+}
+
+// Red and white take their turn under the two streams of a downpour, which goes on.
+pub fn with_all_full() -> BrowserTab {
+  tab = open()
+  tab.type("Rain", "100")
+  expect becomes_true(1m, () => tab.count(css("small", text: "Full")) == 2)
+  for (full, aside, empty) in [
+    ("Tip out the yellow bucket", 650.0, red),
+    (green, 1020.0, "Tip out the white bucket"),
+  ] {
+    under_stream = middle_of(tab, full)
+    carry(tab, full, aside)
+    carry(tab, empty, under_stream)
+  }
+
+  expect becomes_true(2m, () => tab.count(css("small", text: "Full")) == 4)
+  tab
+}
+
+test "a full bucket keeps its color" {
+  set_time_limit(240s)
+  tab = with_all_full()
+  for bucket in Bucket.all {
+    box = tab.bounding_box("Tip out the {bucket.name} bucket")
+    color = tab.color_at(css("#picture"), box.x + 0.4 * box.width, box.y + 0.7 * box.height)
+    (r, g, b) = (Int(color.r), Int(color.g), Int(color.b))
+    expect match bucket {
+      :red => r > 3 * max(g, b)
+      :yellow => r > g > max(2 * r / 3, 4 * b)
+      :green => 2 * g > 3 * max(r, b)
+      :white => r > 140 and (g - r).abs() < 20 and (b - r).abs() < 20
+    }
+  }
 }

@@ -19,6 +19,14 @@ table color_of(bucket: Bucket) -> Str {
   :white  => "222 228 232"
 }
 
+// Water deepens a bucket's own color.
+table wet_color_of(bucket: Bucket) -> Str {
+  :red    => "164 34 44"
+  :yellow => "200 146 8"
+  :green  => "18 126 70"
+  :white  => "204 212 220"
+}
+
 const taper = 0.74
 const flatness = 0.18
 const rim_width = 0.07
@@ -86,7 +94,7 @@ pub fn paint(pen: Pen, stage: Stage, shelter: Shelter, traces: Traces, part: Par
       :inside => paint_inside(pen, pail, color_of(bucket))
       :outside => {
         fullness = F64(shelter.water.held_by(bucket)) / F64(bucket.capacity)
-        paint_outside(pen, pail, color_of(bucket), fullness)
+        paint_outside(pen, pail, bucket, fullness)
         if fullness == 1.0 {
           paint_overflow(pen, pail, traces.lately_poured_into(bucket), shelter.ticks)
         }
@@ -128,7 +136,8 @@ fn paint_inside(pen: Pen, pail: Pail, color: Str) {
   stroke_rim(pen, pail, color)
 }
 
-fn paint_outside(pen: Pen, pail: Pail, color: Str, fullness: F64) {
+fn paint_outside(pen: Pen, pail: Pail, bucket: Bucket, fullness: F64) {
+  color = color_of(bucket)
   if fullness > 0.95 {
     fill_oval(pen, Point { x: 0.0, y: -pail.height }, 0.96 * pail.radius, flatness, "#6fb4dc")
   }
@@ -136,9 +145,7 @@ fn paint_outside(pen: Pen, pail: Pail, color: Str, fullness: F64) {
   trace_side(pen, pail, 1.0)
   pen.fill_style = "rgb({color})"
   pen.fill()
-  trace_side(pen, pail, fullness)
-  pen.fill_style = "rgb(22 104 176 / 0.78)"
-  pen.fill()
+  if fullness > 0.0 { paint_water(pen, pail, wet_color_of(bucket), fullness) }
 
   sheen = pen.create_linear_gradient(-pail.radius, 0, pail.radius, 0)
   for (share, darkness) in [(0.0, 0.6), (0.3, 0.08), (0.65, 0.35), (1.0, 0.75)] {
@@ -151,6 +158,20 @@ fn paint_outside(pen: Pen, pail: Pail, color: Str, fullness: F64) {
   pen.begin_path()
   pen.ellipse(0, -pail.height, pail.radius, pail.radius * flatness, 0, 0, pi)
   stroke_rim(pen, pail, color)
+}
+
+fn paint_water(pen: Pen, pail: Pail, color: Str, fullness: F64) {
+  trace_side(pen, pail, fullness)
+  pen.fill_style = "rgb({color})"
+  pen.fill()
+
+  // A line marks its level.
+  radius = mix(taper, 1.0, fullness) * pail.radius
+  pen.begin_path()
+  pen.ellipse(0, -fullness * pail.height, radius, radius * flatness, 0, 0.2, pi - 0.2)
+  pen.stroke_style = "#bae2fa"
+  pen.line_width = 0.04 * pail.radius
+  pen.stroke()
 }
 
 // Water runs down the side of a full bucket for as long as more is coming in.
