@@ -1,6 +1,6 @@
-import test_tabs { css, open_tab, wait }
+import test_tabs { BrowserTab, becomes_true, css, open_tab, wait }
 import ./output { Output }
-import ./testing { SilentOutput, open }
+import ./testing { SilentOutput, numbers, open }
 
 with test_tabs, Output = SilentOutput {}
 
@@ -11,6 +11,28 @@ test "the page opens on an awning with puddles in its pockets" {
   puddle = tab.color_at(css("#picture"), 0.62 * box.width, 0.41 * box.height)
   cloth = tab.color_at(css("#picture"), 0.3 * box.width, 0.16 * box.height)
   expect puddle.b > puddle.r and cloth.r > cloth.b
+}
+
+// How many of 19 points across the pavement are under water.
+fn pool_width(tab: BrowserTab) -> Int {
+  box = tab.bounding_box(css("#picture"))
+  colors = List.filled_by(19, i => {
+    tab.color_at(css("#picture"), box.width * F64(i + 1) / 20.0, 0.935 * box.height)
+  })
+
+  colors.count(color => color.a > 100 and color.b > color.r)
+}
+
+test "a pool spreads as the ground gets wetter" {
+  set_time_limit(240s)
+  tab = open()
+  wait(200ms)
+  expect pool_width(tab) <= 1
+  tab.type("Rain", "100")
+  for (liters, least, most) in [(10, 3, 5), (58, 8, 10)] {
+    expect becomes_true(1m, () => numbers(tab, ".ledger")[2] >= 1_000 * liters)
+    expect least <= pool_width(tab) <= most
+  }
 }
 
 test "the street and the awning are painted again to fit a new window" {

@@ -3,6 +3,7 @@ import browser
 import ./picture/awning { WashSheet }
 import ./picture/pen { Pen }
 import ./picture/stage { Stage }
+import ./picture/pool
 import ./picture/props
 import ./broom_control { BroomCaption, BroomControl }
 import ./picture/rain
@@ -52,6 +53,7 @@ fn paint(pen: Pen, stage: Stage, sheet: WashSheet) {
     rain.paint_street_rain(pen, stage, state.shelter)
   }
 
+  pool.paint(pen, stage, state.traces.pooled)
   for corner in Corner.all { props.paint_post(pen, stage, corner) }
   pails.paint(pen, stage, state.shelter, state.traces, :inside)
   spills.paint_drips(pen, stage, state.shelter, from_back_edge: false)

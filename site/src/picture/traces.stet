@@ -13,6 +13,8 @@ const mark_ticks = 36
 pub type Traces {
   // This follows the water in each cell, without its flicker.
   pub readonly depths: List<F64> = List.filled(cell_count, 0.0),
+  // This follows the water on the ground, so that a bucketful takes a moment to spread.
+  pub readonly pooled: F64 = 0.0,
   // What happened in each of the last few ticks, oldest first.
   pub readonly recent: List<Happenings> = [],
   tips: List<F64> = List.filled(bucket_count, 0.0),
@@ -24,6 +26,7 @@ pub fn Traces.tick(edit self, shelter: Shelter, happenings: Happenings) {
   @recent.push(happenings)
   if @recent.size > mark_ticks { _ = @recent.remove(0) }
   for edit tip in @tips { tip = max(tip - 0.018, 0.0) }
+  @pooled = mix(@pooled, F64(shelter.water.on_ground), 0.05)
   for cell, amount in shelter.water.cells {
     (shown, depth) = (@depths[cell], F64(amount))
     is_drying = depth < shown < damp_depth
