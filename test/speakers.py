@@ -77,9 +77,19 @@ class Page:
             time.sleep(0.2)
 
     def press_space(self):
-        self.tab.evaluate("document.querySelector('.reach').focus()")
+        self.press_key(".reach", " ", 32)
+
+    def press_key(self, selector, key, code):
+        self.tab.evaluate(f"document.querySelector('{selector}').focus()")
         for kind in ["keyDown", "keyUp"]:
-            self.tab.call("Input.dispatchKeyEvent", type=kind, key=" ", windowsVirtualKeyCode=32)
+            self.tab.call("Input.dispatchKeyEvent", type=kind, key=key, windowsVirtualKeyCode=code)
+
+    def sleep_for(self, minutes):
+        """Moves the date on, and not the frames' clock, as a sleeping device does."""
+        self.tab.evaluate(f"{{ const now = Date.now; Date.now = () => now() + {minutes} * 60000 }}")
+
+    def time_left(self):
+        return self.tab.evaluate("document.querySelector('[role=timer]')?.textContent ?? ''")
 
     def meter(self):
         return int(self.tab.evaluate("document.querySelector('[role=meter]').ariaValueNow"))
@@ -146,6 +156,19 @@ def stand_in_a_downpour(page):
     expect_for(8, "it stays safe", lambda: max(page.peaks()) <= LIMIT and page.meter() <= 90)
     page.slide("Volume", 0)
     wait_until("a volume of 0 silences it", page.is_silent)
+
+
+def sleep_through_the_end(page):
+    page.press_key("select", "ArrowDown", 40)
+    wait_until("an arrow key starts the countdown", lambda: page.time_left().startswith("14:"))
+    page.sleep_for(4)
+    wait_until("it counts a sleep", lambda: page.time_left().startswith("10:"))
+    page.sleep_for(20)
+    wait_until("it ends in a sleep", lambda: page.time_left() == "")
+    fallen = page.ledger()[3]
+    page.slide("Volume", 100)
+    wait_until("the awning is still heard to drip", page.is_heard)
+    expect_for(1, "no more rain falls", lambda: page.ledger()[3] == fallen)
 
 
 def begin_with_a_poke():
@@ -233,6 +256,7 @@ with chromium.open_tab() as tab:
     listen_and_mute(page)
     take_a_phone_call(page)
     stand_in_a_downpour(page)
+    sleep_through_the_end(page)
 
 begin_with_a_poke()
 come_back_from_a_hold_up()

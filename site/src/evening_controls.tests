@@ -1,4 +1,7 @@
 import test_tabs { BrowserTab, becomes_true, css, role, wait }
+import ./audio/listening { peak_of, rate, record }
+import ./audio/synth { Synth }
+import ./bucket_control { with_all_full }
 import ./output { Output }
 import ./testing { SilentOutput, numbers, open }
 
@@ -124,6 +127,46 @@ test "Space and each finger hold a bucket, until they let go or the window is le
 
   wait(200ms)
   expect labels(tab)[1..3] == ["E3 0.0 L", "A3 0.0 L"]
+}
+
+test "four buckets tip together in a downpour, at a safe level, or in silence after Mute" {
+  set_time_limit(480s)
+  is_muted = each(false, true)
+  tab = with_all_full()
+  tab.type("Volume", "100")
+  tab.click("Listen")
+  if is_muted { tab.click("Mute") }
+  tab.click("Buckets tip when full")
+  tab.set_frame_rate(60)
+  wait(2.9s)
+  before = numbers(tab, ".ledger")
+  expect before[1] == 46_000
+  wait(0.12s)
+  after = numbers(tab, ".ledger")
+
+  // The awning goes on pouring, too.
+  poured = (after[3] - after[0]) - (before[3] - before[0])
+  expect after[1] < 300 and after[2] - before[2] == 46_000 + poured - after[1]
+  expect if is_muted {
+    Output.play.calls.is_empty()
+  } else {
+    sloshes() == 4 and 0.3 < loudest_sample() <= 0.451
+  }
+}
+
+// Plays all that the page has sent. A slosh has a cue of its own, and each other cue is a frame's.
+fn loudest_sample() -> F64 {
+  var peak = 0.0
+  for ear in 0..2 {
+    var synth = Synth(rate)
+    for call in Output.play.calls {
+      _ = synth.play(call.args.cue)
+      if call.args.cue.sounds.any(sound => sound.splash.seconds == 0.14) { continue }
+      peak = max(peak, peak_of(record(edit synth, 800, ear)))
+    }
+  }
+
+  peak
 }
 
 pub fn time_left(tab: BrowserTab) -> List<Text> { tab.texts(role(:timer)) }
