@@ -46,6 +46,16 @@ pub fn Evening.advance_to(edit self, now: Moment, water: Water) -> List<Bucket> 
       and (@showers.is_on, @tipper.is_on) == (old @showers.is_on, old @tipper.is_on)
   }
 
+  // Until the last five minutes, a bucket tips as soon as it has been full for three seconds.
+  claim every bucket: Bucket {
+    result.has(bucket)
+      == (@tipper.is_on
+        and water.held_by(bucket) == bucket.capacity
+        and old @tipper.waited(bucket) + passed >= 3s
+        and not @tipper.is_held(bucket)
+        and not (@countdown.left is some(left) and left <= 5m))
+  }
+
   // Nothing in the last five minutes could wake a sleeper, whatever the clock does.
   claim if old @countdown.left is some(left) and left <= 5m { @rain() <= (old self).rain() }
   claim if @countdown.left is some(left) and left <= 5m {
