@@ -10,6 +10,7 @@ It's written in Stet, whose pages are experimental.
 - **The broom.** Press and drag on the cloth. Or tab to the picture, move with the arrow keys and hold Space.
 - **The ropes.** Pull a red toggle down to lift and tighten its corner. Water runs toward the low one.
 - **The buckets.** Each rings up a pentatonic scale as it fills. Drag one along the front and sides, or use the left and right arrows. Click it to tip it out.
+- **Passing showers, Buckets tip when full** and **Rain ends in** let it play by itself for an evening. Their rules are below.
 
 Try letting out all four ropes in a downpour, waiting half a minute, and then hauling on the back two.
 
@@ -40,7 +41,7 @@ Try letting out all four ropes in a downpour, waiting half a minute, and then ha
 
 It's also proved that no two buckets stand under the same part of the hem, and that a bucket's step on the scale never falls as it fills, and rises with each fifth of its capacity. That each bucket plays its own step, at the right pitch, is only tested, as are the cloth's movement, the picture and the controls.
 
-The proofs stop at the synthesizer's samples, and a page test's audio thread makes none. So test/speakers.py runs the built page in Chromium in real time, and listens to what site/src/output.stet sends to the speakers. It tests that the rain is heard in stereo, that the meter moves, that Mute and a volume of 0 silence it, that a first poke starts it from any device, that a poke brings back suspended sound, that nothing is saved up while the sound is held up, that the buckets ring the notes that they show, and that a downpour stays within 0.451, even after Mute and Listen are pressed in quick turns. No other browser has been tried, and the sound was tuned by measurement and not by ear.
+The proofs stop at the synthesizer's samples, and a page test's audio thread makes none. So test/speakers.py runs the built page in Chromium in real time, and listens to what site/src/output.stet sends to the speakers. It tests that the rain is heard in stereo, that the meter moves, that Mute and a volume of 0 silence it, that a first poke starts it from any device, that a poke brings back suspended sound, that nothing is saved up while the sound is held up, that the buckets ring the notes that they show, and that a downpour stays within 0.451, even after Mute and Listen are pressed in quick turns. It also sleeps through a countdown, by moving the date on, and hears the awning drip afterward. No real sleep and no other browser has been tried, and the sound was tuned by measurement and not by ear.
 
 Checked at run time: that the page sends a volume from 0 to 1. So are the indexes and sums in the simulation and the picture, which aren't proved never to panic.
 
@@ -50,11 +51,24 @@ Three controls keep the page changing, and end it. Each takes effect at once, wo
 
 **The rain is never stronger than the Rain slider's setting.** With Passing showers on, its strength wanders between the setting and a quarter of that, rounded up. It moves two points a second at most, and reaches both ends in any ten minutes. The switch and the slider both put it back at the setting. The handle stays put, while its word, the drops and the street follow what's falling.
 
-**A bucket tips itself only when it's full,** and has been for three seconds with Buckets tip when full on. One that's held, by a pointer or by Space, waits until it's let go. Emptying it or turning the switch off cancels the wait.
+- Proved (showers.stet and evening.stet, in site/src/rules): the strength stays between those ends, and is the setting while the switch is off. What falls is never more than the setting. Wandering moves it a point at a time, at least 0.8 seconds apart.
+- Only tested: that it moves at all, that it reaches both ends on a page that gets a turn each second, and that spells are uneven.
+
+**A bucket tips itself only when it's full,** and has been for three seconds with Buckets tip when full on. One that's held, by a pointer or by Space, waits until it's let go. Emptying it or turning the switch off cancels the wait. The wait goes on through the last five minutes, so a bucket may tip as soon as the ending is called off.
+
+- Proved (tipper.stet and evening.stet): a bucket is chosen to tip exactly when the switch is on, it's full, its wait has reached three seconds, it isn't held, and it isn't the last five minutes.
+- Only tested: that the page knows which buckets are held, and tips the chosen ones as a click does.
 
 **Left alone in the last five minutes of Rain ends in, the rain never grows stronger, and no drop falls after 0:00.** In those minutes the showers stop wandering, no bucket tips itself, and what falls is the strength times the time left over five minutes, rounded up. At 0:00 Rain goes to 0, both switches go off, and the choice returns to Never.
 
+- Proved (countdown.stet and evening.stet): all of that, however the clock moves, and that a tick with no rain has no drop.
+- Only tested: that the page hands that rain to the simulation before each tick, the three lengths, and the time that's shown.
+
 **The countdown keeps real time,** even while the device sleeps, and missed rain is never made up. Very faint or muted rain may stall in a background tab, since the browser all but stops a silent tab's timers, but the countdown loses no time by it.
+
+- It goes by the device's clock. Setting that back gives no time back, and setting it forward counts as a sleep.
+- While it runs, the ledger is redrawn on every frame, and not five times a second, so that All that fell doesn't catch up after a sleep.
+- Proved: the time left falls by just as much as the clock has moved on. Only tested: that the page reads the clock, and that waking brings no more rain than any slow frame, which is a quarter of a second of it.
 
 ## The code
 
@@ -66,9 +80,9 @@ Three controls keep the page changing, and end it. Each takes effect at once, wo
 
 In site/src:
 
-- rules/ is the simulation, and knows nothing of the page. Begin with shelter.stet. The physics only proposes where water should go, and water.stet moves it.
+- rules/ is the simulation, and knows nothing of the page. Begin with shelter.stet. The physics only proposes where water should go, and water.stet moves it. evening.stet has what the page does by itself.
 - audio/ turns what happened into sounds, and sounds into samples.
 - picture/ paints the canvas.
 - state.stet joins those three, and the files beside it are the controls.
 
-The page uses Stet's look, icons and tooltips. It leaves out extra/data_table, since its figures are a few fixed labels with nothing to sort; extra/sortable, since a bucket is dragged to a place and not into an order; extra/gestures, since nothing pans or zooms; and widgets/shortcuts, since its keys belong to the focused control, and Space is held.
+The page uses Stet's look, icons and tooltips. It leaves out extra/data_table, since its figures are a few fixed labels with nothing to sort; extra/sortable, since a bucket is dragged to a place and not into an order; extra/gestures, since nothing pans or zooms; and widgets/shortcuts, since its keys belong to the focused control, and Space is held. The switches and the choice of length are the browser's own, as Stet's guide advises.
