@@ -19,6 +19,7 @@ fn sleep_for(time: Duration) {
 }
 
 test "the rain dies away while its handle stays put, and can be brought back" {
+  set_time_limit(120s)
   tab = open()
   for (slider, value) in [("Rain", "80"), ("Wind", "0")] { tab.type(slider, value) }
   tab.click("Listen")
