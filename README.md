@@ -9,7 +9,7 @@ It's written in Stet, whose pages are experimental.
 - **Listen** starts the sound, and so does your first poke. It goes on in a background tab, unless it's so faint that the browser takes the tab for silent.
 - **The broom.** Press and drag on the cloth. Or tab to the picture, move with the arrow keys and hold Space.
 - **The ropes.** Pull a red toggle down to lift and tighten its corner. Water runs toward the low one.
-- **The buckets.** Each rings up a pentatonic scale as it fills. Drag one along the front and sides, or use the left and right arrows. Click it to tip it out.
+- **The buckets.** Each rings up a pentatonic scale as it fills. Drag one along the front and sides, or use the left and right arrows. Swipe it up or down, or use those arrows, to tune it. Click it to tip it out.
 - **Passing showers, Buckets tip when full** and **Rain ends in** let it play by itself for an evening. Their rules are below.
 
 Try letting out all four ropes in a downpour, waiting half a minute, and then hauling on the back two.
@@ -45,6 +45,18 @@ The proofs stop at the synthesizer's samples, and a page test's audio thread mak
 
 Checked at run time: that the page sends a volume from 0 to 1. So are the indexes and sums in the simulation and the picture, which aren't proved never to panic.
 
+## Tuning a bucket
+
+**A step leaves a bucket with the least water, in whole milliliters, that rings the next note up or down.** The difference comes from the pool on the ground, or goes there. Up on a full bucket moves no water, and nor does Down on its lowest note. The rain goes on filling a tuned bucket.
+
+- If the ground has too little for the whole step, as it has when the page opens, Up moves no water. Tuning can't make water, since every drop is accounted for.
+- A key that's held down is one press, and makes one step.
+- A drag is a swipe if it has gone more up or down than sideways when it's first over six pixels from where it began. It makes one step that way when it's let go, wherever it has gone since, and none if it's interrupted. It neither moves nor tips the bucket.
+
+**Tuning one bucket never moves another, or changes its water.**
+
+**A bucket always rings the note that its label shows.** Each press or swipe rings it once, at the note that it ends on, even if no water moved. There's no slosh, and it never starts the sound.
+
 ## Playing by itself
 
 Three controls keep the page changing, and end it. Each takes effect at once, works when muted or in a background tab, and never starts the sound. All are off at first.
@@ -54,7 +66,7 @@ Three controls keep the page changing, and end it. Each takes effect at once, wo
 - Proved (showers.stet and evening.stet, in site/src/rules): the strength stays between those ends, and is the setting while the switch is off. What falls is never more than the setting. Wandering moves it a point at a time, at least 0.8 seconds apart.
 - Only tested: that it moves at all, that it reaches both ends on a page that gets a turn each second, and that spells are uneven.
 
-**A bucket tips itself only when it's full,** and has been for three seconds with Buckets tip when full on. One that's held, by a pointer or by Space, waits until it's let go. Emptying it or turning the switch off cancels the wait. The wait goes on through the last five minutes, so a bucket may tip as soon as the ending is called off.
+**A bucket tips itself only when it's full,** and has been for three seconds with Buckets tip when full on. One that's held, by a pointer or by Space, waits until it's let go. One that's tuned up to Full waits like any other. Emptying it, tuning it down or turning the switch off cancels the wait. The wait goes on through the last five minutes, so a bucket may tip as soon as the ending is called off.
 
 - Proved (tipper.stet and evening.stet): a bucket is chosen to tip exactly when the switch is on, it's full, its wait has reached three seconds, it isn't held, and it isn't the last five minutes.
 - Only tested: that the page knows which buckets are held, and tips the chosen ones as a click does.
@@ -67,7 +79,7 @@ Three controls keep the page changing, and end it. Each takes effect at once, wo
 **The countdown keeps real time,** even while the device sleeps, and missed rain is never made up. Very faint or muted rain may stall in a background tab, since the browser all but stops a silent tab's timers, but the countdown loses no time by it.
 
 - It goes by the device's clock. Setting that back gives no time back, and setting it forward counts as a sleep.
-- While it runs, the ledger is redrawn on every frame, and not five times a second, so that All that fell doesn't catch up after a sleep.
+- The ledger is redrawn five times a second, as always, so after a sleep it may catch up by a fifth of a second of rain.
 - Proved: the time left falls by just as much as the clock has moved on. Only tested: that the page reads the clock, and that waking brings no more rain than any slow frame, which is a quarter of a second of it.
 
 ## The code
