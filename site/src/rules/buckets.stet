@@ -116,6 +116,16 @@ pub proof fn notes_climb(bucket: Bucket, less: Int, more: Int) {
   claim if more - less >= bucket.capacity / 5 { bucket.note(less).step < bucket.note(more).step }
 }
 
+pub type Direction = up | down
+
+// The least water that rings the next note that way. At the end of its scale, it's what's held now.
+pub fn Bucket.tuned(self, held: Int, direction: Direction) -> Int {
+  require 0 <= held <= @capacity
+
+  steps = @note(held).step - @lowest_step + (if direction == :up { 1 } else { -1 })
+  if 0 <= steps <= steps_to_brim { (steps * @capacity).ceil_div(steps_to_brim) } else { held }
+}
+
 fn Note.degree(self) -> Degree { Degree.all[@step % steps_in_octave] }
 
 pub fn Note.label(self) -> Text {

@@ -1,7 +1,7 @@
 // The whole world of the page, which moves on a tick at a time.
 import random { Rng }
 import ./broom { Broom }
-import ./buckets { Bucket, Lineup, Note }
+import ./buckets { Bucket, Direction, Lineup, Note }
 import ./cloth { Cloth }
 import ./flow { Flow }
 import ./grid { Cell, cell_count }
@@ -179,6 +179,34 @@ pub fn Shelter.tip_out(edit self, bucket: Bucket) {
   }
 
   @water.tip_out(bucket)
+}
+
+pub fn Shelter.tune(edit self, bucket: Bucket, direction: Direction) {
+  claim never panics
+
+  // A bucket goes one note that way, unless its scale ends there or the ground can't spare enough.
+  spec before = old @water.held_by(bucket)
+  spec wanted = bucket.note(before).step + (if direction == :up { 1 } else { -1 })
+  spec most = min(before + old @water.on_ground, bucket.capacity)
+  claim if bucket.note(0).step <= wanted <= bucket.note(most).step {
+    @note_of(bucket).step == wanted
+      and every less in 0..@water.held_by(bucket) { bucket.note(less).step < wanted }
+  } else {
+    @water.held_by(bucket) == before
+  }
+
+  // Its water comes from the ground or goes there, and none is made, lost or taken off the awning.
+  claim @water.on_ground + @water.held_by(bucket) == old @water.on_ground + before
+  claim @water.fallen == old @water.fallen
+  claim @water.cells == old @water.cells and @water.drips == old @water.drips
+
+  // No bucket moves, and the rest of the chord stays as it was.
+  claim identical(self, Shelter { ..old self, water: @water })
+  claim every other: Bucket {
+    other == bucket or @water.held_by(other) == old @water.held_by(other)
+  }
+
+  @water.fill_to(bucket, bucket.tuned(@water.held_by(bucket), direction))
 }
 
 pub fn Shelter.note_of(self, bucket: Bucket) -> Note {

@@ -20,10 +20,15 @@ fn calm() -> Shelter {
 // A dry awning, and this much in one bucket.
 pub fn with_water_in(bucket: Bucket, amount: Milliliters) -> Shelter {
   var shelter = calm()
-  shelter.water.rain_on(0, amount)
-  shelter.water.drip_from(0, 0)
-  shelter.water.land_drip(bucket)
+  shelter.pour(amount, bucket)
   shelter
+}
+
+// With no bucket, it goes on the ground.
+fn Shelter.pour(edit self, amount: Milliliters, below: Bucket?) {
+  @water.rain_on(0, amount)
+  @water.drip_from(0, 0)
+  @water.land_drip(below)
 }
 
 const pocket = cell_at(24, 9)
@@ -99,6 +104,62 @@ test "a drip takes half a second to reach what's below it" {
   expect shelter.water.tally().on_awning == 570
   expect shelter.tick().landings.map(it => it.bucket) == [none, :red]
   expect (shelter.water.held_by(:red), shelter.water.on_ground) == (500, 70)
+}
+
+fn beside_a_pool(bucket: Bucket, amount: Milliliters, on_ground: Milliliters = 50_000) -> Shelter {
+  var shelter = with_water_in(bucket, amount)
+  shelter.pour(on_ground, none)
+  shelter
+}
+
+// Returns the bucket's new note, its water and the ground's.
+fn Shelter.step(edit self, bucket: Bucket, direction: Direction) -> (Text, Int, Int) {
+  @tune(bucket, direction)
+  (@note_of(bucket).label(), @water.held_by(bucket), @water.on_ground)
+}
+
+test "seven steps up fill an empty bucket from the ground, and an eighth moves no water" {
+  var shelter = beside_a_pool(:green, 0)
+  expect shelter.step(:green, :up) == ("C4", 1_429, 48_571)
+  for note in ["D4", "E4", "G4", "A4", "C5"] { expect shelter.step(:green, :up).0 == note }
+  for _ in 0..2 { expect shelter.step(:green, :up) == ("D5", 10_000, 40_000) }
+}
+
+test "a step down pours the extra on the ground, and leaves the other buckets alone" {
+  var shelter = beside_a_pool(:yellow, 12_000)
+  for bucket in [Bucket.red, Bucket.green, Bucket.white] { shelter.pour(700, bucket) }
+  expect shelter.step(:yellow, :down) == ("G4", 10_286, 51_714)
+  expect shelter.step(:yellow, :down) == ("E4", 8_572, 53_428)
+  expect Bucket.all.map(it => shelter.water.held_by(it)) == [700, 8_572, 700, 700]
+}
+
+test "a step from partway through a note ends at the start of the next one" {
+  var raised = beside_a_pool(:red, 5_000), lowered = beside_a_pool(:red, 5_000)
+  expect raised.note_of(:red).label() == "E3"
+  expect raised.step(:red, :up) == ("G3", 6_858, 48_142)
+  expect lowered.step(:red, :down) == ("D3", 2_286, 52_714)
+  expect lowered.step(:red, :down) == ("C3", 0, 55_000)
+}
+
+test "a step down from the lowest note moves no water" {
+  var shelter = beside_a_pool(:red, 1_000)
+  expect shelter.step(:red, :down) == ("C3", 1_000, 50_000)
+}
+
+test "a step up takes all that it needs from the ground, or nothing" {
+  var short = beside_a_pool(:green, 400, on_ground: 1_028)
+  expect short.step(:green, :up) == ("A3", 400, 1_028)
+  short.pour(1, none)
+  expect short.step(:green, :up) == ("C4", 1_429, 0)
+}
+
+test "the rain goes on filling a tuned bucket" {
+  var shelter = beside_a_pool(:red, 0)
+  shelter.tune(:red, :up)
+  shelter.water.rain_on(cell_at(10, 28), 500)
+  shelter.shed_drips()
+  _ = shelter.run(1)
+  expect shelter.water.held_by(:red) == 2_786
 }
 
 type Meddling = haul(Corner, Percent) | poke(Cell) | lower | tip(Bucket) | change(Weather)

@@ -110,3 +110,14 @@ pub fn Water.tip_out(edit self, bucket: Bucket) {
   @on_ground += @buckets[Int(bucket)]
   @buckets[Int(bucket)] = 0
 }
+
+// Tops a bucket up from the ground, or pours its extra there. If the ground has too little, no water
+// moves.
+pub fn Water.fill_to(edit self, bucket: Bucket, amount: Milliliters) {
+  require amount <= bucket.capacity
+
+  needed = amount - @buckets[Int(bucket)]
+  if needed > @on_ground { return }
+  @on_ground -= needed
+  @buckets[Int(bucket)] = amount
+}
