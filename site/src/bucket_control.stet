@@ -15,7 +15,8 @@ data Grip { pointer: Int, grabbed_at: Point, stood_at: F64 }
 
 fn point_of(event: PointerEvent) -> Point { Point { x: event.client_x, y: event.client_y } }
 
-// A clear button over the painted bucket. A click tips it out, and a drag or an arrow key moves it.
+// A clear button over the painted bucket. A click tips it out. The left and right arrows or a drag
+// move it, and the up and down arrows tune it.
 pub view BucketControl(bucket: Bucket) {
   var grip: Grip? = none
   var was_dragged = false
@@ -73,7 +74,7 @@ pub view BucketControl(bucket: Bucket) {
     class="plain"
     aria-label="Tip out the {bucket.name} bucket"
     aria-describedby="bucket-{bucket.name}"
-    aria-keyshortcuts="ArrowLeft ArrowRight"
+    aria-keyshortcuts="ArrowLeft ArrowRight ArrowUp ArrowDown"
     data-tip="Drag to move it, or click to tip it out"
     style.left="{@pail.foot.x}%"
     style.top="{@pail.foot.y}%"
@@ -89,6 +90,8 @@ pub view BucketControl(bucket: Bucket) {
     on.blur={set_space_held(false)}
     on.keydown.left.prevent={state.nudge_bucket(bucket, is_rightward: false)}
     on.keydown.right.prevent={state.nudge_bucket(bucket, is_rightward: true)}
+    on.keydown.up.prevent={if not event.repeat { state.tune(bucket, :up) }}
+    on.keydown.down.prevent={if not event.repeat { state.tune(bucket, :down) }}
     on.click={
       is_from_key = event.click_count == 0
       if is_from_key or not @was_dragged { state.tip_out(bucket) }

@@ -13,7 +13,7 @@ fn middle_of(tab: BrowserTab, bucket: Str) -> F64 {
 }
 
 // Whether the green bucket is painted in its deeper, wet green at this share of its height.
-fn is_wet_at(tab: BrowserTab, share: F64) -> Bool {
+pub fn is_wet_at(tab: BrowserTab, share: F64) -> Bool {
   box = tab.bounding_box(green)
   color = tab.color_at(css("#picture"), box.x + 0.4 * box.width, box.y + (1.0 - share) * box.height)
   Int(color.g) > 4 * Int(color.r)

@@ -44,10 +44,10 @@ test "showers pass in a background tab that has no sound" {
 
 const yellow = "Tip out the yellow bucket"
 
-fn labels(tab: BrowserTab) -> List<Text> { tab.texts(css(".buckets span")) }
+pub fn labels(tab: BrowserTab) -> List<Text> { tab.texts(css(".buckets span")) }
 
 // Only the first glug of a slosh has this splash.
-fn sloshes() -> Int {
+pub fn sloshes() -> Int {
   sounds = Output.play.calls.flat_map(call => call.args.cue.sounds)
   sounds.count(sound => sound.splash.seconds == 0.14 and sound.splash.hertz == 1100.0)
 }

@@ -1,6 +1,6 @@
 // The page's state, and all that can be done to it.
 import browser
-import ./audio/score { Score, hiss_of, slosh, thump }
+import ./audio/score { Score, chime, hiss_of, slosh, thump }
 import ./audio/voice { Sound }
 import ./rules/countdown { Countdown, Length }
 import ./rules/drumming { Drumming }
@@ -9,7 +9,7 @@ import ./rules/tone { Timbre }
 import ./rules/water { Tally }
 import ./speaker
 import ./picture/traces { Traces }
-import ./rules/buckets { Bucket, Spot }
+import ./rules/buckets { Bucket, Direction, Spot }
 import ./rules/flow { ticks_per_second }
 import ./rules/grid { Place }
 import ./rules/ropes { Corner, Percent }
@@ -129,6 +129,14 @@ pub fn move_bucket(bucket: Bucket, spot: Spot) { @shelter.lineup.move(bucket, sp
 
 pub fn nudge_bucket(bucket: Bucket, is_rightward: Bool) {
   @shelter.lineup.nudge(bucket, is_rightward)
+}
+
+pub fn tune(bucket: Bucket, direction: Direction) {
+  // The wait for a bucket to tip is brought up to date first, so that it begins or ends just now.
+  advance_evening()
+  @shelter.tune(bucket, direction)
+  play(chime(@shelter, bucket))
+  @figures = current_figures()
 }
 
 pub fn tip_out(bucket: Bucket) {

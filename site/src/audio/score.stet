@@ -40,6 +40,10 @@ pub fn Score.sounds_of(edit self, happenings: Happenings, shelter: Shelter) -> L
 
 fn pan_of(cell: Cell) -> F64 { mix(0.1, 0.9, place_of(cell).across) }
 
+fn pan_at(shelter: Shelter, bucket: Bucket) -> F64 {
+  pan_of(cell_above(shelter.lineup.spot_of(bucket)))
+}
+
 // The tone decides what kind of sound a drop makes. A fat drop is just louder, and a little lower.
 fn raindrop(impact: Impact) -> Sound {
   claim result.splash.hertz == F64(impact.tone.splash_hertz)
@@ -92,19 +96,24 @@ fn Score.ring(edit self, bucket: Bucket, happenings: Happenings, shelter: Shelte
   poured = happenings.poured_into(bucket)
   if poured == 0 { return [] }
 
-  (hertz, pan) =
-    (shelter.note_of(bucket).hertz(), pan_of(cell_above(shelter.lineup.spot_of(bucket))))
+  (hertz, pan) = (shelter.note_of(bucket).hertz(), pan_at(shelter, bucket))
   gurgle = bubble(hertz * mix(2.0, 5.0, @rng.float()), pan, min(0.004 * F64(poured).sqrt(), 0.04))
   if rest > 0 { return [gurgle] }
 
   rest = @rng.between(7, 18)
-  level = mix(0.05, 0.09, @rng.float())
+  chime(shelter, bucket, level: mix(0.05, 0.09, @rng.float())) + [gurgle]
+}
+
+// A bucket rings its note once, whether it's struck by a drip or tuned by hand.
+pub fn chime(shelter: Shelter, bucket: Bucket, level: F64 = 0.09) -> List<Sound> {
+  claim result.size > 0 and identical(result[0].ring.hertz, shelter.note_of(bucket).hertz())
+
+  (hertz, pan) = (shelter.note_of(bucket).hertz(), pan_at(shelter, bucket))
   tap = Partial { hertz: 6.0 * hertz, level, seconds: 0.006 }
   [
     Sound { pan, ring: Partial { hertz, level, seconds: 0.38 }, splash: tap },
     Sound { pan, ring: Partial { hertz: 2.0 * hertz, level: 0.6 * level, seconds: 0.22 } },
     Sound { pan, ring: Partial { hertz: 4.02 * hertz, level: 0.25 * level, seconds: 0.08 } },
-    gurgle,
   ]
 }
 
@@ -134,7 +143,7 @@ pub fn thump(shelter: Shelter) -> Sound {
 
 // A bucket that's about to be tipped out glugs down from its note, for longer the more it holds.
 pub fn slosh(shelter: Shelter, bucket: Bucket) -> List<Sound> {
-  pan = pan_of(cell_above(shelter.lineup.spot_of(bucket)))
+  pan = pan_at(shelter, bucket)
   List.filled_by(2 + shelter.water.held_by(bucket) / 1_500, glug => Sound {
     ..bubble(2.0 * shelter.note_of(bucket).hertz() * 0.92.powi(glug), pan, 0.1),
     delay_seconds: 0.065 * F64(glug),

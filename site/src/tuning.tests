@@ -1,0 +1,146 @@
+import test_tabs { BrowserTab, becomes_true, css, wait }
+import ./bucket_control { is_wet_at }
+import ./evening_controls { labels, sloshes }
+import ./output { Output }
+import ./rules/ropes { Corner }
+import ./testing { SilentOutput, numbers, open }
+
+with test_tabs, Output = SilentOutput {}
+
+const red = "Tip out the red bucket"
+const yellow = "Tip out the yellow bucket"
+const green = "Tip out the green bucket"
+const white = "Tip out the white bucket"
+
+fn on_ground(tab: BrowserTab) -> Int { numbers(tab, ".ledger")[2] }
+
+fn haul_all(tab: BrowserTab, tightness: Str) {
+  for corner in Corner.all { tab.type("{corner.label} rope", tightness) }
+}
+
+// The rain has stopped, nothing is dripping, the buckets are empty and the ground has over 50 L.
+fn after_a_storm() -> BrowserTab {
+  tab = open()
+
+  // A small picture is quicker to paint.
+  tab.resize(280, 200)
+  for (slider, value) in [("Rain", "100"), ("Wind", "0")] { tab.type(slider, value) }
+  haul_all(tab, "100")
+  expect becomes_true(1m, () => numbers(tab, ".ledger")[1..3].sum() > 50_000)
+  tab.type("Rain", "0")
+
+  // Taut cloth drips for minutes, but slack cloth keeps what's left after five seconds.
+  haul_all(tab, "0")
+  wait(8s)
+  tab.resize(1280, 800)
+  for bucket in [red, yellow, green, white] { tab.click(bucket) }
+
+  tab
+}
+
+fn press_times(tab: BrowserTab, bucket: Str, key: Str, times: Int) {
+  for _ in 0..times { tab.press_in(bucket, key) }
+}
+
+// The pitches that the buckets have rung, to the nearest hertz. Only a note lasts 0.38 seconds.
+fn notes_during(steps: fn()) -> List<Int> {
+  before = Output.play.calls.size
+  steps()
+  sounds = Output.play.calls[before..].flat_map(call => call.args.cue.sounds)
+  notes = sounds.filter(sound => sound.ring.seconds == 0.38)
+  notes.map(note => note.ring.hertz.round().to_int_clamped(0, 20_000))
+}
+
+test "the arrow keys take a bucket up and down its scale, and each press rings it once" {
+  set_time_limit(240s)
+  tab = after_a_storm()
+  tab.click("Listen")
+  [on_awning, _, pooled, fallen] = numbers(tab, ".ledger") else panic("there are four figures")
+  for (label, hertz, held) in [
+    ("C4 1.4 L", 262, 1_429),
+    ("D4 2.8 L", 294, 2_858),
+    ("E4 4.2 L", 330, 4_286),
+    ("G4 5.7 L", 392, 5_715),
+    ("A4 7.1 L", 440, 7_143),
+    ("C5 8.5 L", 523, 8_572),
+    ("D5 Full", 587, 10_000),
+    ("D5 Full", 587, 10_000),
+  ] {
+    expect notes_during(() => tab.press_in(green, "up")) == [hertz] and labels(tab)[2] == label
+    expect numbers(tab, ".ledger") == [on_awning, held, pooled - held, fallen]
+  }
+
+  wait(200ms)
+  expect is_wet_at(tab, 0.6)
+  press_times(tab, yellow, "up", 7)
+  (full, places) = (on_ground(tab), tab.bounding_boxes(css(".buckets button")))
+  expect notes_during(() => tab.press_in(yellow, "down")) == [392]
+    and on_ground(tab) == full + 1_714
+  expect notes_during(() => tab.press_in(yellow, "down")) == [330]
+    and on_ground(tab) == full + 3_428
+  expect labels(tab) == ["C3 0.0 L", "E4 8.5 L", "D5 Full", "D4 0.0 L"]
+  expect tab.bounding_boxes(css(".buckets button")) == places
+
+  tab.press_in(red, "up")
+  expect notes_during(() => press_times(tab, red, "down", 2)) == [131, 131]
+  expect labels(tab)[0] == "C3 0.0 L" and sloshes() == 0
+}
+
+test "tuning never starts the sound, and a key that's held neither repeats nor scrolls" {
+  set_time_limit(240s)
+  tab = after_a_storm()
+  tab.press_in(green, "up")
+  expect labels(tab)[2] == "C4 1.4 L" and Output.start.calls.is_empty()
+  tab.press_in(green, "down")
+  for button in ["Listen", "Mute"] { tab.click(button) }
+  tab.press_in(green, "up")
+  expect labels(tab)[2] == "C4 1.4 L" and Output.start.calls.size == 1
+  expect Output.play.calls.is_empty()
+
+  // This page could scroll either way.
+  tab.resize(740, 300)
+  tab.focus(green)
+  tab.scroll_by(css("main"), 0.0, 40.0)
+  for (key, label) in [("up", "D4 2.8 L"), ("down", "C4 1.4 L")] {
+    tab.key_down(key)
+    for _ in 0..3 { tab.key_repeat(key) }
+    tab.key_up(key)
+    wait(400ms)
+    expect labels(tab)[2] == label and tab.bounding_box(css("main")).y == -40.0
+  }
+}
+
+test "with too little on the ground, Up rings the note that the bucket stays on" {
+  tab = open()
+  tab.click("Listen")
+  expect on_ground(tab) < 1_000
+  expect notes_during(() => tab.press_in(red, "up")) == [131] and labels(tab)[0] == "C3 0.0 L"
+}
+
+test "a bucket that's tuned up to Full tips three seconds later, unless it's tuned down" {
+  set_time_limit(240s)
+  tab = after_a_storm()
+  tab.click("Buckets tip when full")
+  press_times(tab, green, "up", 6)
+
+  // The time since the last frame isn't part of the wait.
+  wait(190ms)
+  tab.press_in(green, "up")
+  tab.set_frame_rate(20)
+  wait(2.9s)
+  expect labels(tab)[2] == "D5 Full"
+  wait(0.2s)
+  expect labels(tab)[2] == "A3 0.0 L"
+
+  // The wait starts again even if no frame sees the bucket at C5.
+  press_times(tab, green, "up", 7)
+  wait(2s)
+  for key in ["down", "up"] { tab.press_in(green, key) }
+  wait(2s)
+  expect labels(tab)[2] == "D5 Full"
+
+  tab.press_in(green, "down")
+  tab.set_frame_rate(1)
+  wait(1m)
+  expect labels(tab)[2] == "C5 8.5 L" and numbers(tab, ".ledger")[1] == 8_572
+}
