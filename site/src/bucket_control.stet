@@ -1,7 +1,7 @@
 import page
 import ./picture/pails { middle_in_view, nearness_of, pail_at }
 import ./picture/stage { Point, Stage }
-import ./rules/buckets { Bucket, Spot, last_spot }
+import ./rules/buckets { Bucket, Direction, Spot, last_spot }
 import ./state
 
 // On a stage of this size, every length is a percentage.
@@ -11,12 +11,21 @@ const percentages = Stage { width: 100.0, height: 100.0 }
 const least_drag = 6.0
 
 // `grabbed_at` is in the window, and `stood_at` is a percentage of the stage's width.
-data Grip { pointer: Int, grabbed_at: Point, stood_at: F64 }
+data Grip { pointer: Int, grabbed_at: Point, stood_at: F64, swipe: Direction? = none }
+
+// A drag is a swipe if it sets off more up or down than sideways.
+fn swipe_of(moved: Point) -> Direction? {
+  if moved.y.abs() <= moved.x.abs() { return none }
+  if moved.y < 0.0 { :up } else { :down }
+}
+
+expect swipe_of(Point { x: 5.0, y: -6.0 }) == :up and swipe_of(Point { x: -5.0, y: 6.0 }) == :down
+expect swipe_of(Point { x: each(-5.0, 5.0), y: each(-5.0, 0.0, 5.0) }) is none
 
 fn point_of(event: PointerEvent) -> Point { Point { x: event.client_x, y: event.client_y } }
 
 // A clear button over the painted bucket. A click tips it out. The left and right arrows or a drag
-// move it, and the up and down arrows tune it.
+// move it, and the up and down arrows or a swipe tune it.
 pub view BucketControl(bucket: Bucket) {
   var grip: Grip? = none
   var was_dragged = false
@@ -35,16 +44,33 @@ pub view BucketControl(bucket: Bucket) {
     report_hold()
   }
 
+  // A second finger that lands or lifts doesn't spoil a swipe.
+  fn is_another_swiping(event: PointerEvent) -> Bool {
+    @grip is some(grip) and grip.pointer != event.id and grip.swipe is not none
+  }
+
   fn grab(event: PointerEvent) {
     if event.button != 0 { return }
-    @grip = Grip { pointer: event.id, grabbed_at: point_of(event), stood_at: @pail.foot.x }
-    @was_dragged = false
+    if not is_another_swiping(event) {
+      @grip = Grip { pointer: event.id, grabbed_at: point_of(event), stood_at: @pail.foot.x }
+      @was_dragged = false
+    }
+
     @pressing_pointers.push(event.id)
     report_hold()
   }
 
+  // The bucket is tuned while it's still held, or a full one might tip itself first.
+  fn lift(event: PointerEvent) {
+    if @grip is some(grip) and grip.pointer == event.id and grip.swipe is some(direction) {
+      state.tune(bucket, direction)
+    }
+
+    let_go(event)
+  }
+
   fn let_go(event: PointerEvent) {
-    @grip = none
+    if not is_another_swiping(event) { @grip = none }
     @pressing_pointers.retain(pointer => pointer != event.id)
     report_hold()
   }
@@ -60,12 +86,16 @@ pub view BucketControl(bucket: Bucket) {
   }
 
   fn drag(event: PointerEvent) {
-    if @grip is some(grip) and grip.pointer == event.id {
-      if point_of(event).distance_to(grip.grabbed_at) > least_drag { @was_dragged = true }
-      moved = event.client_x - grip.grabbed_at.x
+    if edit @grip is some(grip) and grip.pointer == event.id {
+      moved = point_of(event) - grip.grabbed_at
+      if not @was_dragged and point_of(event).distance_to(grip.grabbed_at) > least_drag {
+        @was_dragged = true
+        grip.swipe = swipe_of(moved)
+      }
+
       picture = page.rect("#picture") else return
-      if @was_dragged {
-        move_near(bucket, grip.stood_at + 100.0 * moved / picture.width)
+      if @was_dragged and grip.swipe is none {
+        move_near(bucket, grip.stood_at + 100.0 * moved.x / picture.width)
       }
     }
   }
@@ -75,7 +105,7 @@ pub view BucketControl(bucket: Bucket) {
     aria-label="Tip out the {bucket.name} bucket"
     aria-describedby="bucket-{bucket.name}"
     aria-keyshortcuts="ArrowLeft ArrowRight ArrowUp ArrowDown"
-    data-tip="Drag to move it, or click to tip it out"
+    data-tip="Swipe up or down, or press ↑ or ↓, to tune it with water from the ground. Drag sideways to move it, or click to tip it out."
     style.left="{@pail.foot.x}%"
     style.top="{@pail.foot.y}%"
     style.width="{2.0 * @pail.radius}%"
@@ -83,7 +113,7 @@ pub view BucketControl(bucket: Bucket) {
     style.z-index="{nearness_of(state.shelter.lineup, bucket)}"
     on.pointerdown={grab(event)}
     on.pointermove={drag(event)}
-    on.pointerup={let_go(event)}
+    on.pointerup={lift(event)}
     on.pointercancel={let_go(event)}
     on.keydown.space={set_space_held(true)}
     on.keyup={if event.key == " " { set_space_held(false) }}

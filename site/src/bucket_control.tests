@@ -103,7 +103,9 @@ test "resting on a bucket explains it" {
   tab = open()
   tab.hover(green)
   wait(1s)
-  expect tab.is_visible("Drag to move it, or click to tip it out")
+  expect tab.is_visible(
+    "Swipe up or down, or press ↑ or ↓, to tune it with water from the ground. Drag sideways to move it, or click to tip it out."
+  )
 }
 
 test "after a drag that's interrupted, a tap still tips the bucket out" {

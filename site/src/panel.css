@@ -14,7 +14,7 @@
 @media (max-width: 66rem) { .panel { grid-template-columns: 1fr 1fr } }
 @media (max-width: 38rem) { .panel { grid-template-columns: 1fr } }
 
-header { display: grid; gap: 0.4rem }
+header { display: grid; gap: 0.25rem }
 h1 { margin: 0; color: #fff1d0; font-size: 1.55rem; font-weight: 500; line-height: 1.1 }
 p { margin: 0; color: var(--quiet); font-size: 0.8rem; line-height: 1.35 }
 

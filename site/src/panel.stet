@@ -14,7 +14,8 @@ pub view Panel() {
     <header>
       <h1>"Rain on the Awning"</h1>
       <p>
-        "Pull a red toggle down to tighten its rope. Drag a bucket to move it, or click to tip it out."
+        "Pull a red toggle down to tighten its rope. Drag a bucket to move it, or click to tip it out. "
+        "Swipe it up or down, or press ↑ or ↓, to tune it."
       </p>
       <SoundSwitch/>
     </header>

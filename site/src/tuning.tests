@@ -144,3 +144,83 @@ test "a bucket that's tuned up to Full tips three seconds later, unless it's tun
   wait(1m)
   expect labels(tab)[2] == "C5 8.5 L" and numbers(tab, ".ledger")[1] == 8_572
 }
+
+// Presses a bucket with the mouse, and moves through these offsets without letting go.
+fn press_and_move(tab: BrowserTab, bucket: Str, offsets: [(F64, F64)]) {
+  box = tab.bounding_box(bucket)
+  tab.point_at(bucket, 50.0, 30.0)
+  tab.pointer_down()
+  for (x, y) in offsets {
+    tab.point_at(css(".scene"), box.x + 50.0 + x, box.y + 30.0 + y)
+  }
+}
+
+test "a swipe makes one step when it's let go, the way that it set off" {
+  set_time_limit(240s)
+  tab = after_a_storm()
+  tab.click("Listen")
+  (stood, pooled) = (tab.bounding_box(white), on_ground(tab))
+  for (offsets, label, hertz, held) in [
+    ([(5.0, -40.0), (5.0, -40.0)], "E4 1.1 L", 330, 1_143),
+    ([(0.0, -8.0), (200.0, 60.0)], "G4 2.2 L", 392, 2_286),
+    ([(4.0, 0.0), (4.0, -300.0)], "A4 3.4 L", 440, 3_429),
+    ([(-7.0, 8.0), (0.0, 0.0)], "G4 2.2 L", 392, 2_286),
+  ] {
+    before = labels(tab)
+    expect notes_during(() => press_and_move(tab, white, offsets)).is_empty()
+    expect labels(tab) == before
+    expect notes_during(() => tab.pointer_up()) == [hertz] and labels(tab)[3] == label
+    expect tab.bounding_box(white) == stood and on_ground(tab) == pooled - held
+  }
+
+  // A drag that sets off sideways stays a drag.
+  press_and_move(tab, white, [(100.0, -5.0), (100.0, -200.0)])
+  expect notes_during(() => tab.pointer_up()).is_empty() and on_ground(tab) == pooled - 2_286
+  expect tab.bounding_box(white).x.is_near(stood.x + 100.0, 12.0) and sloshes() == 0
+  tab.click(white)
+  expect labels(tab)[3] == "D4 0.0 L" and on_ground(tab) == pooled and sloshes() == 1
+}
+
+test "fingers swipe without scrolling, side by side, and not if they're interrupted" {
+  set_time_limit(240s)
+  tab = after_a_storm()
+  tab.resize(844, 390)
+  stood = tab.bounding_box(white)
+  tab.press_in(white, "up")
+  tab.finger_down(white, 30.0, 20.0)
+  tab.finger_move(white, 35.0, -20.0)
+  tab.finger_up()
+  expect labels(tab)[3] == "G4 2.2 L" and tab.bounding_box(white) == stood
+
+  // One finger swipes white down and one swipes green up, while a third brushes white.
+  tab.finger_down(white, 30.0, 20.0)
+  tab.finger_down(green, 30.0, 20.0, finger: 2)
+  tab.finger_move(white, 30.0, 60.0)
+  tab.finger_move(green, 30.0, -20.0, finger: 2)
+  tab.finger_down(white, 50.0, 20.0, finger: 3)
+  for finger in [3, 1, 2] { tab.finger_up(finger: finger) }
+  expect labels(tab) == ["C3 0.0 L", "E3 0.0 L", "C4 1.4 L", "E4 1.1 L"]
+
+  tab.finger_down(white, 30.0, 20.0)
+  tab.finger_move(white, 30.0, -20.0)
+  tab.cancel_touch()
+  expect labels(tab)[3] == "E4 1.1 L" and Output.start.calls.is_empty()
+  tab.tap(white)
+  expect labels(tab)[3] == "D4 0.0 L"
+}
+
+test "a slow swipe down saves a full bucket whose wait ran out in the hand" {
+  set_time_limit(240s)
+  tab = after_a_storm()
+  tab.click("Buckets tip when full")
+  press_times(tab, green, "up", 7)
+  press_and_move(tab, green, [(0.0, 40.0)])
+  wait(4s)
+  tab.pointer_up()
+  wait(4s)
+  expect labels(tab)[2] == "C5 8.5 L"
+}
+
+test "the hint says how to tune a bucket" {
+  expect open().has_text(css("header"), "Swipe it up or down, or press ↑ or ↓, to tune it.")
+}
