@@ -165,6 +165,10 @@ def sleep_through_the_end(page):
     wait_until("it counts a sleep", lambda: page.time_left().startswith("10:"))
     page.sleep_for(20)
     wait_until("it ends in a sleep", lambda: page.time_left() == "")
+
+    # The ledger catches up within a fifth of a second of the page's time, which is 12 frames.
+    for _ in range(15):
+        page.tab.evaluate("new Promise(requestAnimationFrame)")
     fallen = page.ledger()[3]
     page.slide("Volume", 100)
     wait_until("the awning is still heard to drip", page.is_heard)

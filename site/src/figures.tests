@@ -59,3 +59,18 @@ test "the count of drops follows the ropes, and empties when the rain stops" {
   wait(4s)
   expect numbers(tab, ".drumming") == [0, 0, 0]
 }
+
+test "the ledger changes five times a second, with or without a countdown" {
+  tab = open()
+  tab.type("Rain ends in", each("Never", "15 minutes"))
+  tab.set_frame_rate(20)
+  wait(400ms)
+  var shown = numbers(tab, ".ledger"), changes = 0
+  for _ in 0..20 {
+    wait(50ms)
+    if numbers(tab, ".ledger") != shown { changes += 1 }
+    shown = numbers(tab, ".ledger")
+  }
+
+  expect changes == 5
+}

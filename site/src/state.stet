@@ -65,8 +65,6 @@ pub fn advance_to(now_ms: F64) {
     if @shelter.ticks % ticks_between_figures == 0 { @figures = current_figures() }
   }
 
-  // The device may sleep through the end at any moment, and a stale total would grow on waking.
-  if @evening.countdown.left is not none { @figures.tally = @shelter.water.tally() }
   if ticks > 0 { play(sounds) }
 }
 

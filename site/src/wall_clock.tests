@@ -65,8 +65,13 @@ test "the countdown goes on while the device sleeps, and no rain is made up" {
   expect time_left(tab) == ["10:00"] and fallen - before_nap < 250
   sleep_for(20m)
   expect is_all_off(tab) and tab.texts(css(".slider span")) == ["Stopped", "Breezy", "85%"]
+
+  // The ledger catches up with what fell just before the sleep, which is under a fifth of a
+  // second's.
+  on_waking = numbers(tab, ".ledger")[3]
+  expect 0 <= on_waking - fallen < 150
   wait(3s)
-  expect numbers(tab, ".ledger")[3] == fallen
+  expect numbers(tab, ".ledger")[3] == on_waking
 
   // The awning is still heard to drip. Only a raindrop's splash lasts 7 ms.
   sounds = Output.play.calls[cues..].flat_map(call => call.args.cue.sounds)
