@@ -178,6 +178,25 @@ test "wherever a bucket shows, it takes the pointer, and its label is on it" {
   }
 }
 
+test "the red bucket shows whole at both back spots, and the page still fits" {
+  set_time_limit(120s)
+  (x, edge) = each((0.0, 1.0), (1279.0, 1278.0))
+  tab = open()
+  tab.type("Rain", "0")
+  carry(tab, red, x)
+  wait(400ms)
+  (box, bottom) = (tab.bounding_box(red), tab.bounding_box(css("#picture")).height - 2.0)
+  expect (box.x + box.width / 2.0 - edge).abs() < 100.0
+  expect painted_at(tab, box.x + box.width / 2.0, box.y + box.height) == :red
+  expect painted_at(tab, box.x + box.width / 2.0, bottom) is none
+  for down in 0..20 by 2 {
+    expect painted_at(tab, edge, box.y - 16.0 + F64(down)) is none
+  }
+
+  expect tab.bounding_box(css("main")).height == 800.0
+    and not tab.overflows_horizontally(css("html"))
+}
+
 test "a bucket's mouth looks the same whichever bucket stands behind it" {
   set_time_limit(120s)
   (near, x) = each((green, 0.0), ("Tip out the white bucket", 1279.0))

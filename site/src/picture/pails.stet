@@ -10,7 +10,8 @@ import ./stage { Point, Stage, scale_at }
 import ./traces { Traces }
 
 // `radius` is the mouth's, which is as wide as the stretch of hem that the bucket catches from.
-pub data Pail { foot: Point, radius: F64, height: F64 }
+// `flatness` is how deep its mouth and its foot look, as a share of their width.
+pub data Pail { foot: Point, radius: F64, height: F64, flatness: F64 }
 
 table color_of(bucket: Bucket) -> Str {
   :red    => "214 78 66"
@@ -28,7 +29,6 @@ table wet_color_of(bucket: Bucket) -> Str {
 }
 
 const taper = 0.74
-const flatness = 0.18
 const rim_width = 0.07
 
 pub fn pail_at(stage: Stage, bucket: Bucket, spot: Spot) -> Pail {
@@ -36,7 +36,11 @@ pub fn pail_at(stage: Stage, bucket: Bucket, spot: Spot) -> Pail {
   foot = stage.on_ground(place)
   edge = Place { ..place, across: place.across + (F64(reach) + 0.4) / F64(columns - 1) }
   height = stage.height * scale_at(place) * (0.07 + F64(bucket.capacity) / 130_000.0)
-  Pail { foot, radius: stage.on_ground(edge).x - foot.x, height }
+  radius = stage.on_ground(edge).x - foot.x
+
+  // In a very wide and low window, a rounder foot would reach below the picture.
+  flatness = min(0.18, 0.8 * (stage.height - foot.y) / (taper * radius))
+  Pail { foot, radius, height, flatness }
 }
 
 pub fn pail_of(stage: Stage, shelter: Shelter, bucket: Bucket) -> Pail {
@@ -108,7 +112,7 @@ pub fn paint(pen: Pen, stage: Stage, shelter: Shelter, traces: Traces, part: Par
 // The insides are all painted first, so a bucket's outside would cover a nearer one's mouth.
 fn keep_out_of_mouth(pen: Pen, stage: Stage, pail: Pail) {
   lip = 0.5 * rim_width
-  (across, up) = (pail.radius * (1.0 + lip), pail.radius * (flatness + lip))
+  (across, up) = (pail.radius * (1.0 + lip), pail.radius * (pail.flatness + lip))
   pen.begin_path()
   pen.ellipse(pail.foot.x, pail.foot.y - pail.height, across, up, 0, 0, 2.0 * pi)
   pen.rect(0, 0, stage.width, stage.height)
@@ -131,15 +135,15 @@ fn paint_ground(pen: Pen, pail: Pail, tipping: F64) {
 
 fn paint_inside(pen: Pen, pail: Pail, color: Str) {
   mouth = Point { x: 0.0, y: -pail.height }
-  fill_oval(pen, mouth, pail.radius, flatness, "#111a25")
-  fill_oval(pen, mouth, pail.radius, flatness, "rgb({color} / 0.25)")
+  fill_oval(pen, mouth, pail.radius, pail.flatness, "#111a25")
+  fill_oval(pen, mouth, pail.radius, pail.flatness, "rgb({color} / 0.25)")
   stroke_rim(pen, pail, color)
 }
 
 fn paint_outside(pen: Pen, pail: Pail, bucket: Bucket, fullness: F64) {
   color = color_of(bucket)
   if fullness > 0.95 {
-    fill_oval(pen, Point { x: 0.0, y: -pail.height }, 0.96 * pail.radius, flatness, "#6fb4dc")
+    fill_oval(pen, Point { x: 0.0, y: -pail.height }, 0.96 * pail.radius, pail.flatness, "#6fb4dc")
   }
 
   trace_side(pen, pail, 1.0)
@@ -156,7 +160,7 @@ fn paint_outside(pen: Pen, pail: Pail, bucket: Bucket, fullness: F64) {
   pen.fill_style = sheen
   pen.fill()
   pen.begin_path()
-  pen.ellipse(0, -pail.height, pail.radius, pail.radius * flatness, 0, 0, pi)
+  pen.ellipse(0, -pail.height, pail.radius, pail.radius * pail.flatness, 0, 0, pi)
   stroke_rim(pen, pail, color)
 }
 
@@ -168,7 +172,7 @@ fn paint_water(pen: Pen, pail: Pail, color: Str, fullness: F64) {
   // A line marks its level.
   radius = mix(taper, 1.0, fullness) * pail.radius
   pen.begin_path()
-  pen.ellipse(0, -fullness * pail.height, radius, radius * flatness, 0, 0.2, pi - 0.2)
+  pen.ellipse(0, -fullness * pail.height, radius, radius * pail.flatness, 0, 0.2, pi - 0.2)
   pen.stroke_style = "#bae2fa"
   pen.line_width = 0.04 * pail.radius
   pen.stroke()
@@ -179,7 +183,7 @@ fn paint_overflow(pen: Pen, pail: Pail, poured: Int, tick: Int) {
   pen.global_alpha = min(F64(poured) / 60.0, 0.7)
   pen.set_line_dash([0.3 * pail.height, 0.14 * pail.height])
   for side in [-0.92, -0.62, 0.55, 0.75, 0.96] {
-    bulge = flatness * (1.0 - side * side).sqrt()
+    bulge = pail.flatness * (1.0 - side * side).sqrt()
     top = Point { x: side, y: bulge } * pail.radius - Point { x: 0.0, y: pail.height }
     bottom = Point { x: side, y: bulge } * (taper * pail.radius)
     pen.line_dash_offset = -pail.height * (0.03 * F64(tick) + side)
@@ -197,6 +201,18 @@ fn stroke_rim(pen: Pen, pail: Pail, color: Str) {
 fn trace_side(pen: Pen, pail: Pail, share: F64) {
   (bottom, top) = (taper * pail.radius, mix(taper, 1.0, share) * pail.radius)
   pen.begin_path()
-  pen.ellipse(0, -share * pail.height, top, top * flatness, 0, pi, 0, true)
-  pen.ellipse(0, 0, bottom, bottom * flatness, 0, 0, pi)
+  pen.ellipse(0, -share * pail.height, top, top * pail.flatness, 0, pi, 0, true)
+  pen.ellipse(0, 0, bottom, bottom * pail.flatness, 0, 0, pi)
+}
+
+test "every bucket is inside the picture at every spot, in a window of any shape" {
+  (width, height) = each((1280.0, 604.0), (280.0, 900.0), (844.0, 320.0), (3840.0, 144.0))
+  for bucket in Bucket.all {
+    for spot in 0..=buckets.last_spot {
+      pail = pail_at(Stage { width, height }, bucket, spot)
+      across = (1.0 + rim_width) * pail.radius
+      expect across < pail.foot.x < width - across
+      expect pail.foot.y + taper * pail.radius * pail.flatness < height
+    }
+  }
 }

@@ -39,8 +39,10 @@ pub fn Stage.overhead(self, place: Place, height: F64) -> Point {
 // Rises from 0 at either end to 1 in the middle.
 fn arch(share: F64) -> F64 { 4.0 * share * (1.0 - share) }
 
+// The back corners are drawn a little way in, so that a bucket there is inside the picture.
 pub fn Stage.on_ground(self, place: Place) -> Point {
-  Point { x: @x_of(place), y: @height * mix(0.985, 0.895, recession(place)) }
+  x = mix(@x_of(place), @width / 2.0, 0.025 * (1.0 - recession(place)))
+  Point { x, y: @height * mix(0.97, 0.895, recession(place)) }
 }
 
 pub fn Stage.on_cloth(self, cloth: Cloth, cell: Cell) -> Point {
