@@ -27,6 +27,6 @@ button::before {
 button:active { cursor: grabbing }
 
 /* The label shrinks to fit a low bucket. */
-span { display: grid; padding-top: min(10%, 18cqh) }
+span { display: grid; justify-items: center; padding-top: min(10%, 18cqh) }
 b { font: 700 min(clamp(0.8rem, 1.8vw, 1.6rem), 41cqh) / 1.05 var(--font-heading) }
 small { color: inherit; font-size: min(clamp(0.6rem, 1.05vw, 0.9rem), 32cqh); font-variant-numeric: tabular-nums }

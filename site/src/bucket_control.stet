@@ -1,4 +1,4 @@
-import page
+import page { Rect }
 import ./picture/pails { middle_in_view, nearness_of, pail_at }
 import ./picture/stage { Point, Stage }
 import ./rules/buckets { Bucket, Direction, Spot, last_spot }
@@ -135,6 +135,14 @@ pub view BucketControl(bucket: Bucket) {
       </small>
     </span>
   </button>
+}
+
+// Where a bucket's note and its amount are, from the picture's top left corner. They're measured,
+// since their size is up to the browser's fonts.
+pub fn words_on(bucket: Bucket) -> List<Rect> {
+  picture = page.rect("#picture") else return []
+  boxes = ["b", "small"].filter_map(tag => page.rect("#bucket-{bucket.name} {tag}"))
+  boxes.map(box => Rect { ..box, x: box.x - picture.x, y: box.y - picture.y })
 }
 
 // Puts a bucket in the free spot that's nearest to `x`.

@@ -130,7 +130,7 @@ test "dragging a bucket straight up doesn't tip it out" {
 const red = "Tip out the red bucket"
 
 // Drags a bucket by its middle, to this many pixels across the window.
-fn carry(tab: BrowserTab, bucket: Str, x: F64) {
+pub fn carry(tab: BrowserTab, bucket: Str, x: F64) {
   tab.hover(bucket)
   tab.pointer_down()
   tab.point_at(css(".scene"), x, 500.0)

@@ -10,7 +10,7 @@ import ./picture/rain
 import ./picture/street
 import ./rope_control { RopeControl }
 import ./rules/ropes { Corner }
-import ./bucket_control { BucketControl }
+import ./bucket_control { BucketControl, words_on }
 import ./picture/pails
 import ./rules/buckets { Bucket }
 import ./picture/spills
@@ -55,9 +55,9 @@ fn paint(pen: Pen, stage: Stage, sheet: WashSheet) {
 
   pool.paint(pen, stage, state.traces.pooled)
   for corner in Corner.all { props.paint_post(pen, stage, corner) }
-  pails.paint(pen, stage, state.shelter, state.traces, :inside)
+  pails.paint(pen, stage, state.shelter, state.traces, :inside, words_on)
   spills.paint_drips(pen, stage, state.shelter, from_back_edge: false)
-  pails.paint(pen, stage, state.shelter, state.traces, :outside)
+  pails.paint(pen, stage, state.shelter, state.traces, :outside, words_on)
   spills.paint_splashes(pen, stage, state.shelter, state.traces)
   awning.paint(pen, stage, state.shelter.cloth, state.traces.depths, sheet)
   rain.paint_marks(pen, stage, state.shelter.cloth, state.traces)

@@ -1,5 +1,5 @@
-import test_tabs { BrowserTab, becomes_true, css, wait }
-import ./bucket_control { is_wet_at }
+import test_tabs { BoundingBox, BrowserTab, becomes_true, css, wait }
+import ./bucket_control { carry, is_wet_at }
 import ./evening_controls { labels, sloshes }
 import ./output { Output }
 import ./rules/ropes { Corner }
@@ -223,4 +223,56 @@ test "a slow swipe down saves a full bucket whose wait ran out in the hand" {
 
 test "the hint says how to tune a bucket" {
   expect open().has_text(css("header"), "Swipe it up or down, or press ↑ or ↓, to tune it.")
+}
+
+// Whether the red bucket's pale water line is anywhere down one column of the picture.
+fn has_line(tab: BrowserTab, x: F64, box: BoundingBox) -> Bool {
+  for down in 0..box.height.to_int_clamped(0, 800) by 2 {
+    color = tab.color_at(css("#picture"), x, box.y + F64(down) + 1.0)
+    if color.a == 255 and color.b > color.r { return true }
+  }
+
+  false
+}
+
+fn expect_line_beside_label(tab: BrowserTab) {
+  wait(1s)
+  for words in tab.bounding_boxes(css("#bucket-red > *")) {
+    expect not has_line(tab, words.x + words.width / 2.0, words)
+  }
+
+  pail = tab.bounding_box(red)
+  expect has_line(tab, pail.x + 0.22 * pail.width, pail)
+}
+
+test "at any level, the water line shows beside a bucket's note and amount, and not through them" {
+  set_time_limit(240s)
+  tab = after_a_storm()
+  if each(false, true) { carry(tab, red, 0.0) }
+  for _ in 0..6 {
+    tab.press_in(red, "up")
+    expect_line_beside_label(tab)
+  }
+}
+
+test "no line crosses the label of a red bucket that the rain has filled to 4.2 L" {
+  set_time_limit(240s)
+  tab = open()
+  carry(tab, green, 1020.0)
+  carry(tab, red, 760.0)
+  for rope in ["Back left rope", "Back right rope"] { tab.type(rope, "100") }
+  tab.set_frame_rate(20)
+  expect becomes_true(20s, () => labels(tab)[0] == "D3 4.2 L")
+
+  // It waits in a dry corner until the awning has stopped dripping.
+  carry(tab, red, 0.0)
+  tab.set_frame_rate(5)
+  for weather in ["Rain", "Wind"] { tab.type(weather, "0") }
+  haul_all(tab, "0")
+  wait(8s)
+  for x in [0.0, 1279.0, 400.0] {
+    carry(tab, red, x)
+    expect_line_beside_label(tab)
+    expect labels(tab)[0] == "D3 4.2 L"
+  }
 }

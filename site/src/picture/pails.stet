@@ -1,6 +1,7 @@
 // Paints the buckets, which are thin enough for their water to show through.
 import browser
 import math { pi }
+import page { Rect }
 import ../rules/buckets { Bucket, Lineup, Spot, cell_above, reach }
 import ../rules/grid { Place, columns, place_of }
 import ../rules/numbers { mix }
@@ -80,7 +81,8 @@ fn Pail.sides(self) -> (F64, F64) {
 // Falling water goes between a bucket's inside and its outside, so they're painted separately.
 pub type Part = inside | outside
 
-pub fn paint(pen: Pen, stage: Stage, shelter: Shelter, traces: Traces, part: Part) {
+// `words_on` says where on the stage the lines of a bucket's label are.
+pub fn paint(pen: Pen, stage: Stage, shelter: Shelter, traces: Traces, part: Part, words_on: fn(Bucket) -> List<Rect>) {
   for bucket in Bucket.all.sorted_by(it => nearness_of(shelter.lineup, it)) {
     pail = pail_of(stage, shelter, bucket)
     tipping = traces.tipping(bucket)
@@ -98,7 +100,7 @@ pub fn paint(pen: Pen, stage: Stage, shelter: Shelter, traces: Traces, part: Par
       :inside => paint_inside(pen, pail, color_of(bucket))
       :outside => {
         fullness = F64(shelter.water.held_by(bucket)) / F64(bucket.capacity)
-        paint_outside(pen, pail, bucket, fullness)
+        paint_outside(pen, pail, bucket, fullness, words_on(bucket))
         if fullness == 1.0 {
           paint_overflow(pen, pail, traces.lately_poured_into(bucket), shelter.ticks)
         }
@@ -140,7 +142,7 @@ fn paint_inside(pen: Pen, pail: Pail, color: Str) {
   stroke_rim(pen, pail, color)
 }
 
-fn paint_outside(pen: Pen, pail: Pail, bucket: Bucket, fullness: F64) {
+fn paint_outside(pen: Pen, pail: Pail, bucket: Bucket, fullness: F64, words: [Rect]) {
   color = color_of(bucket)
   if fullness > 0.95 {
     fill_oval(pen, Point { x: 0.0, y: -pail.height }, 0.96 * pail.radius, pail.flatness, "#6fb4dc")
@@ -149,7 +151,7 @@ fn paint_outside(pen: Pen, pail: Pail, bucket: Bucket, fullness: F64) {
   trace_side(pen, pail, 1.0)
   pen.fill_style = "rgb({color})"
   pen.fill()
-  if fullness > 0.0 { paint_water(pen, pail, wet_color_of(bucket), fullness) }
+  if fullness > 0.0 { paint_water(pen, pail, wet_color_of(bucket), fullness, words) }
 
   sheen = pen.create_linear_gradient(-pail.radius, 0, pail.radius, 0)
   for (share, darkness) in [(0.0, 0.6), (0.3, 0.08), (0.65, 0.35), (1.0, 0.75)] {
@@ -164,18 +166,29 @@ fn paint_outside(pen: Pen, pail: Pail, bucket: Bucket, fullness: F64) {
   stroke_rim(pen, pail, color)
 }
 
-fn paint_water(pen: Pen, pail: Pail, color: Str, fullness: F64) {
+fn paint_water(pen: Pen, pail: Pail, color: Str, fullness: F64, words: [Rect]) {
   trace_side(pen, pail, fullness)
   pen.fill_style = "rgb({color})"
   pen.fill()
 
-  // A line marks its level.
+  // A line marks its level, and breaks off on either side of the label.
+  pen.save()
+  for box in words { keep_clear_of(pen, pail, box) }
   radius = mix(taper, 1.0, fullness) * pail.radius
   pen.begin_path()
   pen.ellipse(0, -fullness * pail.height, radius, radius * pail.flatness, 0, 0.2, pi - 0.2)
   pen.stroke_style = "#bae2fa"
   pen.line_width = 0.04 * pail.radius
   pen.stroke()
+  pen.restore()
+}
+
+fn keep_clear_of(pen: Pen, pail: Pail, box: Rect) {
+  gap = 0.08 * pail.radius
+  pen.begin_path()
+  pen.rect(box.x - gap - pail.foot.x, box.y - pail.foot.y, box.width + 2.0 * gap, box.height)
+  pen.rect(-pail.radius, -pail.height, 2.0 * pail.radius, pail.height + pail.radius)
+  pen.clip(:evenodd)
 }
 
 // Water runs down the side of a full bucket for as long as more is coming in.
