@@ -52,10 +52,16 @@ Checked at run time: that the page sends a volume from 0 to 1. So are the indexe
 - If the ground has too little for the whole step, as it has when the page opens, Up moves no water. Tuning can't make water, since every drop is accounted for.
 - A key that's held down is one press, and makes one step.
 - A drag is a swipe if it has gone more up or down than sideways when it's first over six pixels from where it began. It makes one step that way when it's let go, wherever it has gone since, and none if it's interrupted. It neither moves nor tips the bucket.
+- Proved (shelter.stet): a step goes exactly one note that way, and no less water rings that note. It moves no water just when the scale ends there or the ground has too little. What the bucket gains, the ground loses, and the awning and All that fell are untouched.
+- Only tested: which note each amount rings, telling a swipe from a drag or a click, the keys, and that the level, the label and the figures follow.
 
-**Tuning one bucket never moves another, or changes its water.**
+**Tuning one bucket never moves another, or changes its water.** That's proved of a step. That the page asks for nothing else is only tested.
 
 **A bucket always rings the note that its label shows.** Each press or swipe rings it once, at the note that it ends on, even if no water moved. There's no slosh, and it never starts the sound.
+
+- Proved (score.stet): a bucket's chime begins with the pitch of the note for the water that it holds. Drips and tuning ring the same chime.
+- Only tested: that a note's name matches its pitch, that the label shows that note, and that the page rings once, after the step.
+- A chime that's already been sent plays out at its own pitch, even if the bucket is tuned or tipped meanwhile.
 
 ## Playing by itself
 
@@ -69,7 +75,7 @@ Three controls keep the page changing, and end it. Each takes effect at once, wo
 **A bucket tips itself only when it's full,** and has been for three seconds with Buckets tip when full on. One that's held, by a pointer or by Space, waits until it's let go. One that's tuned up to Full waits like any other. Emptying it, tuning it down or turning the switch off cancels the wait. The wait goes on through the last five minutes, so a bucket may tip as soon as the ending is called off.
 
 - Proved (tipper.stet and evening.stet): a bucket is chosen to tip exactly when the switch is on, it's full, its wait has reached three seconds, it isn't held, and it isn't the last five minutes.
-- Only tested: that the page knows which buckets are held, and tips the chosen ones as a click does.
+- Only tested: that the page knows which buckets are held, that tuning begins or ends a wait at once, and that the chosen ones tip as they do for a click.
 
 **Left alone in the last five minutes of Rain ends in, the rain never grows stronger, and no drop falls after 0:00.** In those minutes the showers stop wandering, no bucket tips itself, and what falls is the strength times the time left over five minutes, rounded up. At 0:00 Rain goes to 0, both switches go off, and the choice returns to Never.
 
@@ -97,4 +103,4 @@ In site/src:
 - picture/ paints the canvas.
 - state.stet joins those three, and the files beside it are the controls.
 
-The page uses Stet's look, icons and tooltips. It leaves out extra/data_table, since its figures are a few fixed labels with nothing to sort; extra/sortable, since a bucket is dragged to a place and not into an order; extra/gestures, since nothing pans or zooms; and widgets/shortcuts, since its keys belong to the focused control, and Space is held. The switches and the choice of length are the browser's own, as Stet's guide advises.
+The page uses Stet's look, icons and tooltips. It leaves out extra/data_table, since its figures are a few fixed labels with nothing to sort; extra/sortable, since a bucket is dragged to a place and not into an order; extra/gestures, since nothing pans or zooms, and a swipe goes by how it sets off and not by its speed; and widgets/shortcuts, since its keys belong to the focused control, and Space is held. The switches and the choice of length are the browser's own, as Stet's guide advises.
