@@ -82,7 +82,14 @@ fn Pail.sides(self) -> (F64, F64) {
 pub type Part = inside | outside
 
 // `words_on` says where on the stage the lines of a bucket's label are.
-pub fn paint(pen: Pen, stage: Stage, shelter: Shelter, traces: Traces, part: Part, words_on: fn(Bucket) -> List<Rect>) {
+pub fn paint(
+  pen: Pen,
+  stage: Stage,
+  shelter: Shelter,
+  traces: Traces,
+  part: Part,
+  words_on: fn(Bucket) -> List<Rect>,
+) {
   for bucket in Bucket.all.sorted_by(it => nearness_of(shelter.lineup, it)) {
     pail = pail_of(stage, shelter, bucket)
     tipping = traces.tipping(bucket)
@@ -151,7 +158,9 @@ fn paint_outside(pen: Pen, pail: Pail, bucket: Bucket, fullness: F64, words: [Re
   trace_side(pen, pail, 1.0)
   pen.fill_style = "rgb({color})"
   pen.fill()
-  if fullness > 0.0 { paint_water(pen, pail, wet_color_of(bucket), fullness, words) }
+  if fullness > 0.0 {
+    paint_water(pen, pail, wet_color_of(bucket), fullness, words)
+  }
 
   sheen = pen.create_linear_gradient(-pail.radius, 0, pail.radius, 0)
   for (share, darkness) in [(0.0, 0.6), (0.3, 0.08), (0.65, 0.35), (1.0, 0.75)] {

@@ -111,8 +111,8 @@ pub fn Water.tip_out(edit self, bucket: Bucket) {
   @buckets[Int(bucket)] = 0
 }
 
-// Tops a bucket up from the ground, or pours its extra there. If the ground has too little, no water
-// moves.
+// Tops a bucket up from the ground, or pours its extra there. If the ground has too little, no
+// water moves.
 pub fn Water.fill_to(edit self, bucket: Bucket, amount: Milliliters) {
   require amount <= bucket.capacity
 
