@@ -1,0 +1,51 @@
+# Reviews
+
+## 2027-01-08, of commit 8550fbb
+
+I ran the built page in headless Chromium, with mouse, pen, key and emulated touch input, and measured what it sent to the speakers. It has three bugs.
+
+### 1. Below 60 frames a second, tuning rings later and later, and some presses never ring
+
+**Input.** Open the page where it can't quite keep up. Here a window of 1920 by 1080 was enough, at 45 frames a second. Set Rain and Wind to 0, let out all four ropes, and wait until nothing drips. Set Volume to 100 and press Listen. Focus the white bucket, and press Down 30 times, 2.5 seconds apart. On its lowest note, each press should ring and move no water.
+
+**Right answer.** 30 prompt rings. TICKET.md has people tune "at once", and says "Each press or swipe rings the bucket once" and "A bucket always rings the note that its label shows".
+
+**What it did.** The delay built up from press to press, though the page was left alone in between. Then one press made no sound at all, and the delay began again from little.
+
+| Window | Frames a second | Rings for 30 presses | Longest delay |
+|-|-|-|-|
+| 800 by 600 | 60 | 30 | under 0.05 s |
+| 1920 by 1080 | 45 | 29 | 0.7 s |
+| 390 by 800, with the processor slowed four times in DevTools | 19 | 28 | 1.6 s |
+
+In the last row the delays began 0.23, 0.39, 0.53, 0.77, 0.93, 1.06, 1.31, 1.47, 1.57 and 1.64 s, and the eleventh press never rang. It also happened at 1280 by 800 and 52 frames a second, with Up and Down over a wet ground, where the delay reached 0.6 s. In another run at that size, 0.4 s after a step, red showed G3 and was still ringing E3. I found no sound lost in 45 seconds of rain with no presses, at any of the three sizes in the table.
+
+### 2. A press in a bucket's mouth tunes, moves or empties the bucket behind it
+
+**Input.** At 1280 by 800, with Rain at 0 and plenty on the ground, drag white to the back left spot, and red as far left as it then goes. Tune white to G4 (2.2 L) and red to C4 (11.4 L). Press in the very middle of white's painted mouth, at (91, 506). Move 40 pixels up, and let go. Then click there. Then drag from there, 300 pixels to the right.
+
+**Right answer.** White goes to A4, then tips out, then moves, and red is untouched. Only white shows at that point, and TICKET.md says "Tuning one bucket never moves another, or changes its water".
+
+**What it did.** White never changed. The swipe took red to D4 (13.7 L), the click emptied red, and the drag moved red. A finger's swipe at 390 by 800 also tuned red. About the upper two thirds of the mouth is affected, with its rim. With no bucket behind, a swipe from there does nothing: try green at (762, 475) where it first stands, or any of the four by finger at 844 by 390.
+
+### 3. On a phone, the labels of buckets along one side are printed over each other
+
+**Input.** At 390 by 800, move white, then red, then yellow as far left as each goes. Tune each up three notes.
+
+**Right answer.** Each note and amount can be read, since they're what someone tunes by.
+
+**What it did.** Red's "G3 6.8 L" and yellow's "C4 5.1 L" overlap, so that neither amount can be read. With green there too, three labels are piled up. At 1280 by 800 the four only touch.
+
+### For the owner to decide
+
+- **Up does nothing at first, and the page doesn't say why.** README.md says that a step needs enough water on the ground. On a page that I left alone, Up on white, which needs the least, failed at 20 seconds and worked at 25. Before Listen there's no ring either, so the control that the hint offers looks broken. Should the page open with a pool, or say that the ground is too dry?
+- **Putting the device's clock right can end the rain at once.** With 14:57 left, I set the date back an hour and then forward again, and the rain stopped with no fade. README.md allows that.
+- **A nearer bucket can hide most of one behind it,** as in bug 3. Does "Every bucket should show whole at every spot" rule that out?
+
+### What else I tried
+
+- These were right: every bucket's whole scale up and down; swipes of 7 pixels, out of the window, out and back, by pen, by two fingers, after a long press and with a right click in the middle; and the three seconds' wait after tuning to Full, and after Down and then Up.
+- 300 quick presses in a downpour at full volume peaked at 0.437. The ledger added up after each of 1,266 random actions, over 27 minutes of sped-up time, with no panic. It was redrawn 15 times in three seconds of a countdown. The page survived windows from 1 by 1 to 3000 by 60, and leaving and coming back.
+- I didn't count these as bugs. For about half a second after a hard flick, Chromium sends no click for a tap, so the tap tips nothing. A second finger that brushes a bucket before a swipe has set off cancels the swipe.
+- I didn't try another browser, a real touch screen, a real sleep or a background tab, and didn't listen by ear.
+- In a scratch copy, `stet prove` still passed with these five slips together: `Evening.rain` ignores the fade; `Evening.advance_to` doesn't remember the clock's reading; it gives the showers and the waits extra time; every drip is stamped with tick 0; and every bucket's drips ring red's chime. I didn't run the tests on that copy. README.md now says where those proofs stop.
