@@ -20,8 +20,8 @@ Try letting out all four ropes in a downpour, waiting half a minute, and then ha
 
 - Proved: those three amounts always add up to all that has fallen, to the milliliter. None is negative, and no bucket holds more than its capacity. In each tick the total grows by exactly the drops that struck the cloth.
 - Proved: a drip that lands within three cells of a bucket goes into that bucket until it's full, and the ground gets the rest. Tipping out a bucket moves just its water to the ground.
-- Proved: no drip lands in under half a second, and the oldest one lands once that's up.
-- Only tested: which way the water runs, that no drip is left in the air behind a newer one, and that the page prints the right figures.
+- A drip falls for half a second. Proved: none lands sooner after the time that's noted for it, and the oldest one lands once that's up.
+- Only tested: which way the water runs, noting when a drip leaves the hem, that no drip is left in the air behind a newer one, and that the page prints the right figures.
 - Water that's falling from the hem counts as the awning's until it lands. The puddles that the page opens with are counted. The rain in the street, and its hiss, are scenery and aren't.
 
 **Each impact's sound is chosen from the tension and the depth where it lands** (site/src/rules/tone.stet and site/src/audio/score.stet).
@@ -55,38 +55,42 @@ Checked at run time: that the page sends a volume from 0 to 1. So are the indexe
 - Proved (shelter.stet): a step goes exactly one note that way, and no less water rings that note. It moves no water just when the scale ends there or the ground has too little. What the bucket gains, the ground loses, and the awning and All that fell are untouched.
 - Only tested: which note each amount rings, telling a swipe from a drag or a click, the keys, and that the level, the label and the figures follow.
 
-**Tuning one bucket never moves another, or changes its water.** That's proved of a step. That the page asks for nothing else is only tested.
+**Tuning one bucket never moves another, or changes its water.** That's proved once the page has picked the bucket. Picking it isn't proved, and has a known bug: a press in a bucket's mouth can go to the one behind it (REVIEWS.md, bug 2).
 
 **A bucket always rings the note that its label shows.** Each press or swipe rings it once, at the note that it ends on, even if no water moved. There's no slosh, and it never starts the sound.
 
-- Proved (score.stet): a bucket's chime begins with the pitch of the note for the water that it holds. Drips and tuning ring the same chime.
-- Only tested: that a note's name matches its pitch, that the label shows that note, and that the page rings once, after the step.
+- Proved (score.stet): a bucket's chime begins with the pitch of the note for the water that it holds.
+- Only tested: that a drip or a step plays that bucket's chime, that a step plays it once and after the water has moved, that a note's name matches its pitch, and that the label shows that note.
+- A known bug: below 60 frames a second, tuning makes the sound lag more and more, and some presses never ring (REVIEWS.md, bug 1).
 - A chime that's already been sent plays out at its own pitch, even if the bucket is tuned or tipped meanwhile.
 
 ## Playing by itself
 
 Three controls keep the page changing, and end it. Each takes effect at once, works when muted or in a background tab, and never starts the sound. All are off at first.
 
+The proofs below cover one update at a time, from the clock's last reading to its new one. It's only tested that the page reads the clock, that time is counted just once from update to update, and that the simulation gets the rain that these rules choose.
+
 **The rain is never stronger than the Rain slider's setting.** With Passing showers on, its strength wanders between the setting and a quarter of that, rounded up. It moves two points a second at most, and reaches both ends in any ten minutes. The switch and the slider both put it back at the setting. The handle stays put, while its word, the drops and the street follow what's falling.
 
-- Proved (showers.stet and evening.stet, in site/src/rules): the strength stays between those ends, and is the setting while the switch is off. What falls is never more than the setting. Wandering moves it a point at a time, at least 0.8 seconds apart.
-- Only tested: that it moves at all, that it reaches both ends on a page that gets a turn each second, and that spells are uneven.
+- Proved (showers.stet and evening.stet, in site/src/rules): the strength stays between those ends, and is the setting while the switch is off. What falls is never more than the setting. Each move is one point, and begins a rest of at least 0.8 seconds.
+- Only tested: that it moves at all, how fast it moves by the clock, that it reaches both ends on a page that gets a turn each second, and that spells are uneven.
 
 **A bucket tips itself only when it's full,** and has been for three seconds with Buckets tip when full on. One that's held, by a pointer or by Space, waits until it's let go. One that's tuned up to Full waits like any other. Emptying it, tuning it down or turning the switch off cancels the wait. The wait goes on through the last five minutes, so a bucket may tip as soon as the ending is called off.
 
 - Proved (tipper.stet and evening.stet): a bucket is chosen to tip exactly when the switch is on, it's full, its wait has reached three seconds, it isn't held, and it isn't the last five minutes.
-- Only tested: that the page knows which buckets are held, that tuning begins or ends a wait at once, and that the chosen ones tip as they do for a click.
+- Only tested: that the wait takes three seconds by the clock, that the page knows which buckets are held, that tuning begins or ends a wait at once, and that the chosen ones tip as they do for a click.
 
 **Left alone in the last five minutes of Rain ends in, the rain never grows stronger, and no drop falls after 0:00.** In those minutes the showers stop wandering, no bucket tips itself, and what falls is the strength times the time left over five minutes, rounded up. At 0:00 Rain goes to 0, both switches go off, and the choice returns to Never.
 
-- Proved (countdown.stet and evening.stet): all of that, however the clock moves, and that a tick with no rain has no drop.
-- Only tested: that the page hands that rain to the simulation before each tick, the three lengths, and the time that's shown.
+- Proved (countdown.stet and evening.stet): however the clock moves in those minutes, the rain never grows stronger, the showers stand still and no bucket tips itself. At 0:00 the rain and all three controls go off, and with no rain there's no drop. The fade's formula is worked out correctly.
+- Only tested: that the rain really follows that formula and dies away, the three lengths, and the time that's shown.
 
 **The countdown keeps real time,** even while the device sleeps, and missed rain is never made up. Very faint or muted rain may stall in a background tab, since the browser all but stops a silent tab's timers, but the countdown loses no time by it.
 
 - It goes by the device's clock. Setting that back gives no time back, and setting it forward counts as a sleep.
 - The ledger is redrawn five times a second, as always, so after a sleep it may catch up by a fifth of a second of rain.
-- Proved: the time left falls by just as much as the clock has moved on. Only tested: that the page reads the clock, and that waking brings no more rain than any slow frame, which is a quarter of a second of it.
+- Proved: in each update, the time left falls by just as much as the clock has moved on.
+- Only tested: that waking brings no more rain than any slow frame, which is a quarter of a second of it.
 
 ## The code
 
