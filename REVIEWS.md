@@ -49,3 +49,54 @@ In the last row the delays began 0.23, 0.39, 0.53, 0.77, 0.93, 1.06, 1.31, 1.47,
 - I didn't count these as bugs. For about half a second after a hard flick, Chromium sends no click for a tap, so the tap tips nothing. A second finger that brushes a bucket before a swipe has set off cancels the swipe.
 - I didn't try another browser, a real touch screen, a real sleep or a background tab, and didn't listen by ear.
 - In a scratch copy, `stet prove` still passed with these five slips together: `Evening.rain` ignores the fade; `Evening.advance_to` doesn't remember the clock's reading; it gives the showers and the waits extra time; every drip is stamped with tick 0; and every bucket's drips ring red's chime. I didn't run the tests on that copy. README.md now says where those proofs stop.
+
+## 2027-01-08, a second look, of commit cfade52
+
+The code is the same as in the review above, so its three bugs stand, and the numbers go on from there. I ran the built page in headless Chromium, and looked at the broom, the ropes, the cloth, a background tab, and what the browser can do to a page. Bug 4 widens bug 1, and the other two are new.
+
+### 4. Below 60 frames a second, pokes and buckets that tip themselves make the sound lag too
+
+**Input.** Set Rain and Wind to 0, and Volume to 100. Press Listen, haul on all four ropes for 12 seconds to drain the cloth, and let them all out. Then click the middle of the cloth 34 times, 2.2 seconds apart. Tune nothing.
+
+**Right answer.** 34 thumps, each about 0.1 s after its click, as the broom meets the cloth. SPEC.md begins "Poke a sagging canvas awning in the rain and hear its drumming change".
+
+**What it did.** The delay built up from poke to poke, fell back, and built up again.
+
+| Window | Frames a second | Longest delay | Pokes with no thump before the next |
+|-|-|-|-|
+| 800 by 600 | 60 | 0.12 s | 0 |
+| 1920 by 1080 | 39 | 0.58 s | 0 |
+| 390 by 800, with the processor slowed four times in DevTools | 17 | 2.2 s | 2 |
+
+It doesn't need any pokes either. In the last window, set Rain to 100, Wind to 0 and the back ropes to 100, turn on Buckets tip when full, and press Listen. Every 21 seconds, I timed how long Volume 0 took to silence the page, which ran at about 12 frames a second. It took 0.15, 0.28, 0.41, 0.70, 0.73, 1.09, 1.13, 1.65 and 2.18 s, and then over 3.5 s. With the switch off, it took 0.14 s at most, all 12 times. README.md blames only tuning for the lag, so try these two as well when bug 1 is fixed.
+
+### 5. After the browser's graphics restart, the street is gone and the picture is the wrong size
+
+**Input.** Open the page at 1280 by 800, with a device pixel ratio of 2. Have Chromium restart its graphics process, as it does when a graphics driver resets. I sent the DevTools command `Browser.crashGpuProcess`. Both canvases get `contextlost`, and then `contextrestored`.
+
+**Right answer.** The picture comes back as it was. The page is meant to be left open for an evening, and the rain and its figures carry on through the restart.
+
+**What it did.** The awning, the broom and the buckets were painted at half size in the top left quarter, on black, and were still so 30 seconds later. The toggles and the buckets' labels stayed where they had been, far from what they belong to. A click at (600, 200) poked the cloth at about (300, 100), and the broom left pieces of its handle behind. At a ratio of 1, only the street and the pavement are lost. Resizing the window put it right.
+
+### 6. In a high-contrast theme, the four ropes can't be seen
+
+**Input.** Open the page with forced colors on, as in a Windows contrast theme. I emulated `forced-colors: active`, in both light and dark.
+
+**Right answer.** The toggles show, as the three sliders, the switches and the buckets do. The ropes are one of SPEC.md's two ways to move the water, and the hint says "Pull a red toggle down to tighten its rope".
+
+**What it did.** Nothing hangs from any of the four pulleys: no toggle, and no loose end. One gets an outline only while it has the keyboard's focus. The output meter and the three bars under Drops in the last 3 seconds vanish too.
+
+### For the owner to decide
+
+- **Scrolling with a finger can turn the volume right up.** At 390 by 800, with Volume at 20, I began an upward scroll on the right end of its track. The page scrolled, and Volume went to 100, which is 28 dB louder. Rain jumped to 100 in the same way at 844 by 390, where it's in the thin strip that a finger can scroll by. A bare slider does the same in Chromium, and the safe level still applies, so I didn't count it. Should a scroll leave the sliders alone?
+- **Quiet rain stops in a background tab.** README.md allows that. With Rain at 40, it kept its pace at a Volume of 25, 15 and 10. At 5, no drop fell in 15 seconds, and only the hiss went on. Should the page say so, for someone who turns it down to sleep?
+- **Once the browser has suspended the sound, the button still says Mute,** and tuning a bucket is silent. README.md says that a poke brings it back, but the page doesn't. Should it offer Listen again?
+
+### What else I tried
+
+- In a background tab at the first Volume, the rain kept its pace and its level for 75 seconds, and came back after the tab was frozen. The last two minutes of a countdown faded there, and at 0:00 the controls went off and no more fell.
+- The broom came down when it was let go over the panel, outside the window, after a right click, and on tabbing away with Space held. The ropes worked by key, by finger, two at once, and while another finger held the broom.
+- Eight runs of 150 random hauls and pokes, in a downpour and full wind, never moved the cloth 20 cm from where it hangs when dry, and didn't panic. Held up at any corner or edge, it came to rest. With any one rope let out, most of the water left on that side. These ran in `stet eval`, and not in the browser.
+- Eight minutes of downpour at full volume, in three runs, peaked at 0.450. After 300 quick presses of Mute and Listen, the sound still played, at 60 frames a second, and the heap had grown by 0.4 MB.
+- The choice of length could be changed with its list open during a countdown. Going Back kept every control, or, with the back-forward cache off, began afresh with none out of step. Nothing scrolled sideways at five sizes from 320 by 256 to 1366 by 650.
+- I didn't try another browser, a real touch screen, a real sleep, a real driver reset or a screen reader, and didn't listen by ear.
