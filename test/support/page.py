@@ -1,0 +1,114 @@
+"""Works the built page's controls, and listens to it."""
+import os
+import pathlib
+import time
+
+from support import chromium
+
+# A shower's drops peak above this, and its hiss alone doesn't.
+AUDIBLE = 0.08
+
+# Anything louder didn't come through the limiter, or came through two of them.
+LIMIT = 0.451
+
+PATIENCE_SECONDS = 30
+
+
+def wait_until(what, condition):
+    deadline = time.monotonic() + PATIENCE_SECONDS
+    while not condition():
+        assert time.monotonic() < deadline, f"gave up waiting until {what}"
+        time.sleep(0.05)
+    print("ok:", what)
+
+
+def expect_for(seconds, what, condition):
+    deadline = time.monotonic() + seconds
+    while time.monotonic() < deadline:
+        assert condition(), f"expected that {what}"
+        time.sleep(0.05)
+    print("ok:", what)
+
+
+def hertz_of(note):
+    semitones_above_a4 = "C D EF G A B".index(note[0]) - 9 + 12 * (int(note[1]) - 4)
+    return 440 * 2 ** (semitones_above_a4 / 12)
+
+
+class Page:
+    def __init__(self, tab):
+        self.tab = tab
+        wiretap = (pathlib.Path(__file__).parent / "wiretap.js").read_text()
+        tab.call("Page.addScriptToEvaluateOnNewDocument", source=wiretap)
+        tab.call("Page.navigate", url=chromium.serve(os.environ["SITE"]))
+        wait_until("the page is open", lambda: tab.evaluate("!!document.querySelector('.switch')"))
+
+    def press(self, label):
+        button = "document.querySelector('.switch button')"
+        assert self.tab.evaluate(f"{button}.textContent") == label, f"there's no {label} button"
+        self.tab.evaluate(f"{button}.click()", is_gesture=True)
+
+    def slide(self, label, value):
+        self.tab.evaluate(f"""{{
+            const slider = document.querySelector('[aria-label="{label}"]');
+            slider.value = {value};
+            slider.dispatchEvent(new Event('input', {{ bubbles: true }}));
+        }}""")
+
+    def touch(self, *places):
+        """Puts a finger on the first place, slides it over the others, and lifts it."""
+        for i, place in enumerate(places):
+            kind = "touchMove" if i else "touchStart"
+            self.tab.call("Input.dispatchTouchEvent", type=kind, touchPoints=[place])
+            time.sleep(0.2)
+        self.tab.call("Input.dispatchTouchEvent", type="touchEnd", touchPoints=[])
+
+    def click(self, place, device):
+        for kind in ["mousePressed", "mouseReleased"]:
+            event = {"type": kind, "button": "left", "pointerType": device, **place}
+            self.tab.call("Input.dispatchMouseEvent", **event)
+            time.sleep(0.2)
+
+    def press_space(self):
+        self.press_key(".reach", " ", 32)
+
+    def press_key(self, selector, key, code):
+        self.tab.evaluate(f"document.querySelector('{selector}').focus()")
+        for kind in ["keyDown", "keyUp"]:
+            self.tab.call("Input.dispatchKeyEvent", type=kind, key=key, windowsVirtualKeyCode=code)
+
+    def sleep_for(self, minutes):
+        """Moves the date on, and not the frames' clock, as a sleeping device does."""
+        self.tab.evaluate(f"{{ const now = Date.now; Date.now = () => now() + {minutes} * 60000 }}")
+
+    def time_left(self):
+        return self.tab.evaluate("document.querySelector('[role=timer]')?.textContent ?? ''")
+
+    def meter(self):
+        return int(self.tab.evaluate("document.querySelector('[role=meter]').ariaValueNow"))
+
+    def ledger(self):
+        """The liters on the awning, in the buckets, on the ground and in all."""
+        texts = "[...document.querySelectorAll('.ledger dd')].map(it => it.textContent)"
+        return [float(text.removesuffix(" L").replace(",", "")) for text in self.tab.evaluate(texts)]
+
+    def is_ringing_a_shown_note(self):
+        notes = "[...document.querySelectorAll('.buckets b')].map(it => it.textContent)"
+        pitch = self.tab.evaluate("wiretap.pitch()")
+        return any(abs(pitch / hertz_of(note) - 1) < 0.015 for note in self.tab.evaluate(notes))
+
+    def peaks(self):
+        """Each ear's latest peak. Whatever a step is listening for, they have to be safe."""
+        peaks = self.tab.evaluate("wiretap.peaks()")
+        assert all(peak <= LIMIT for peak in peaks), f"the speakers got {peaks}"
+        return peaks
+
+    def is_heard(self):
+        return min(self.peaks()) > AUDIBLE
+
+    def is_in_stereo(self):
+        # The ears are read a moment apart, so even the same sound can differ once.
+        return all(left != right for left, right in (self.peaks() for _ in range(5)))
+
+    def is_silent(self):
+        return self.peaks() == [0, 0]
