@@ -36,12 +36,17 @@ def hertz_of(note):
 
 
 class Page:
-    def __init__(self, tab):
+    def __init__(self, tab, helpers=("wiretap.js",)):
         self.tab = tab
-        wiretap = (pathlib.Path(__file__).parent / "wiretap.js").read_text()
-        tab.call("Page.addScriptToEvaluateOnNewDocument", source=wiretap)
+        for helper in helpers:
+            source = (pathlib.Path(__file__).parent / helper).read_text()
+            tab.call("Page.addScriptToEvaluateOnNewDocument", source=source)
         tab.call("Page.navigate", url=chromium.serve(os.environ["SITE"]))
         wait_until("the page is open", lambda: tab.evaluate("!!document.querySelector('.switch')"))
+
+    def resize(self, width, height, pixel_ratio=1):
+        size = {"width": width, "height": height, "deviceScaleFactor": pixel_ratio}
+        self.tab.call("Emulation.setDeviceMetricsOverride", mobile=False, **size)
 
     def press(self, label):
         button = "document.querySelector('.switch button')"
@@ -63,11 +68,11 @@ class Page:
             time.sleep(0.2)
         self.tab.call("Input.dispatchTouchEvent", type="touchEnd", touchPoints=[])
 
-    def click(self, place, device):
+    def click(self, place, device, seconds=0.2):
         for kind in ["mousePressed", "mouseReleased"]:
             event = {"type": kind, "button": "left", "pointerType": device, **place}
             self.tab.call("Input.dispatchMouseEvent", **event)
-            time.sleep(0.2)
+            time.sleep(seconds)
 
     def press_space(self):
         self.press_key(".reach", " ", 32)
