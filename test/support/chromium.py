@@ -24,10 +24,14 @@ class Tab:
         self.session = self.call("Target.attachToTarget", flatten=True, **target)
         self.call("Page.enable")
 
-    def call(self, method, **params):
+    def send(self, method, **params):
+        """Doesn't wait for the reply, as a keyboard doesn't wait for a busy page."""
         self.last_id += 1
         request = {"id": self.last_id, "method": method, "params": params, **self.session}
         os.write(self.requests, json.dumps(request).encode() + b"\0")
+
+    def call(self, method, **params):
+        self.send(method, **params)
         while (reply := self.next_message()).get("id") != self.last_id:
             pass
         assert "error" not in reply, reply

@@ -60,6 +60,13 @@ class Page:
             slider.dispatchEvent(new Event('input', {{ bubbles: true }}));
         }}""")
 
+    def box_of(self, selector):
+        return self.tab.evaluate(f"document.querySelector('{selector}').getBoundingClientRect().toJSON()")
+
+    def middle_of(self, selector):
+        box = self.box_of(selector)
+        return {"x": box["x"] + box["width"] / 2, "y": box["y"] + box["height"] / 2}
+
     def touch(self, *places):
         """Puts a finger on the first place, slides it over the others, and lifts it."""
         for i, place in enumerate(places):
@@ -70,7 +77,7 @@ class Page:
 
     def click(self, place, device, seconds=0.2):
         for kind in ["mousePressed", "mouseReleased"]:
-            event = {"type": kind, "button": "left", "pointerType": device, **place}
+            event = {"type": kind, "button": "left", "clickCount": 1, "pointerType": device, **place}
             self.tab.call("Input.dispatchMouseEvent", **event)
             time.sleep(seconds)
 
@@ -81,6 +88,15 @@ class Page:
         self.tab.evaluate(f"document.querySelector('{selector}').focus()")
         for kind in ["keyDown", "keyUp"]:
             self.tab.call("Input.dispatchKeyEvent", type=kind, key=key, windowsVirtualKeyCode=code)
+
+    def hold_key(self, selector, key, code):
+        """It repeats 30 times a second, for a second."""
+        self.tab.evaluate(f"document.querySelector('{selector}').focus()")
+        event = {"key": key, "windowsVirtualKeyCode": code}
+        for i in range(30):
+            self.tab.send("Input.dispatchKeyEvent", type="keyDown", autoRepeat=i > 0, **event)
+            time.sleep(1 / 30)
+        self.tab.call("Input.dispatchKeyEvent", type="keyUp", **event)
 
     def sleep_for(self, minutes):
         """Moves the date on, and not the frames' clock, as a sleeping device does."""

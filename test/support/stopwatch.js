@@ -15,6 +15,9 @@
     }
   })`;
 
+  // About what the rest of a frame takes.
+  const usualFrameMs = 12;
+
   let loggerPort;
 
   window.AudioContext = class extends AudioContext {
@@ -40,15 +43,16 @@
   // waits for its turn, so that wait counts too.
   for (const [type, target] of [["keydown", "*"], ["input", "*"], ["pointerdown", ".reach"], ["pointerup", ".buckets"]]) {
     addEventListener(type, event => {
-      if (event.target.closest(target)) stopwatch.actedAt = (Date.now() - performance.now() + event.timeStamp) / 1000;
+      if (event.repeat || !event.target.closest(target)) return;
+      stopwatch.actedAt = (Date.now() - performance.now() + event.timeStamp) / 1000;
     }, { capture: true });
   }
 
-  // The page's thread is kept busy, as it is on a slow device, and not just left waiting.
-  let lastFrame = 0;
-  requestAnimationFrame(function dawdle() {
-    while (performance.now() < lastFrame + 1000 / stopwatch.framesASecond);
-    lastFrame = performance.now();
-    requestAnimationFrame(dawdle);
-  });
+  // The picture is wiped once a frame. That's made to take a whole frame's time, as on a slow device.
+  const wipe = CanvasRenderingContext2D.prototype.clearRect;
+  CanvasRenderingContext2D.prototype.clearRect = function (...area) {
+    const until = performance.now() + 1000 / stopwatch.framesASecond - usualFrameMs;
+    while (performance.now() < until);
+    wipe.apply(this, area);
+  };
 })();

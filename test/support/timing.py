@@ -76,9 +76,9 @@ class TimedPage(Page):
         assert strikes[0] < PROMPT_SECONDS, f"{what} was heard after {strikes[0]:.2f} s"
         print(f"ok: {what} is heard after {strikes[0]:.2f} s")
 
-    def expect_prompt_volume(self, volume, seconds=0.7):
+    def expect_prompt_volume(self, volume, act=None, seconds=0.7):
         """Even with nothing to play, the samples are quite 0 only at a volume of 0."""
-        log = self.log_of(lambda: self.slide("Volume", volume), seconds)
+        log = self.log_of(act or (lambda: self.slide("Volume", volume)), seconds)
         last_wrong = max((at for at, peak in log if (peak == 0) != (volume == 0)), default=0)
         assert last_wrong < PROMPT_SECONDS, f"Volume {volume} took {last_wrong:.2f} s or more"
         print(f"ok: Volume {volume} takes {last_wrong:.2f} s")
