@@ -43,6 +43,11 @@ It's also proved that no two buckets stand under the same part of the hem, and t
 
 The proofs stop at the synthesizer's samples, and a page test's audio thread makes none. So test/speakers.py runs the built page in Chromium in real time, and listens to what site/src/output.stet sends to the speakers. It tests that the rain is heard in stereo, that the meter moves, that Mute and a volume of 0 silence it, that a first poke starts it from any device, that a poke brings back suspended sound, that nothing is saved up while the sound is held up, that the buckets ring the notes that they show, and that a downpour stays within 0.451, even after Mute and Listen are pressed in quick turns. It also sleeps through a countdown, by moving the date on, and hears the awning drip afterward. No real sleep and no other browser has been tried, and the sound was tuned by measurement and not by ear.
 
+**What you do is heard once, and within half a second,** at 12 frames a second or more, however long the page has played (site/src/output.stet). That covers each ring, thump, slosh and change of Volume.
+
+- Only tested, by test/promptness.py and slow/long_play.py, which slow the built page down and time what reaches the speakers.
+- Sound that the browser holds up, while it's starting the sound or has suspended it, isn't saved for later. Only the thump of the poke that starts it is kept, and that can be later than half a second.
+
 Checked at run time: that the page sends a volume from 0 to 1. So are the indexes and sums in the simulation and the picture, which aren't proved never to panic.
 
 ## Tuning a bucket
@@ -61,7 +66,6 @@ Checked at run time: that the page sends a volume from 0 to 1. So are the indexe
 
 - Proved (score.stet): a bucket's chime begins with the pitch of the note for the water that it holds.
 - Only tested: that a drip or a step plays that bucket's chime, that a step plays it once and after the water has moved, that a note's name matches its pitch, and that the label shows that note.
-- A known bug: below 60 frames a second, tuning makes the sound lag more and more, and some presses never ring (REVIEWS.md, bug 1).
 - A chime that's already been sent plays out at its own pitch, even if the bucket is tuned or tipped meanwhile.
 
 ## Playing by itself
@@ -97,6 +101,7 @@ The proofs below cover one update at a time, from the clock's last reading to it
     stet run --watch    # serves it at http://127.0.0.1:8080, and needs Node 22.15 or later
     stet test           # the page tests need Chromium
     stet test --scripts # also listens to the built page, which needs Python 3.10 or later
+    stet build && SITE=site/tmp/site slow/long_play.py # listens to a slow page for nine minutes
     stet prove
     stet release        # writes the site to site/dist, which needs https for its sound
 

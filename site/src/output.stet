@@ -21,6 +21,9 @@ pub var level = 0.0
 var context: AudioContext? = none
 var waiting: List<Cue> = []
 
+// The audio thread takes no more cues until its answer to the last ones has been seen to.
+var is_answer_due = false
+
 // If the browser holds the sound up, a longer backlog than this is dropped, and not played at once.
 const longest_backlog = 30
 
@@ -40,12 +43,20 @@ pub BrowserOutput is Output {
     output.status = :stopped
     output.level = 0.0
     output.waiting.clear()
+    output.is_answer_due = false
   }
 
   fn play(self, cue: Cue) {
     if output.waiting.size > longest_backlog { output.waiting.clear() }
     output.waiting.push(cue)
   }
+}
+
+// Call this after each frame. While keys are being pressed, a browser that's short of time sees to
+// them and to frames, and never to the audio thread's answer. A timer takes its turn behind that
+// answer, so waiting for one lets the sound catch up before the next frame.
+pub fn let_catch_up() {
+  if @is_answer_due { await sleep(1ms) }
 }
 
 action resume() {
@@ -72,10 +83,28 @@ fn feed_synth(audio: AudioContext) {
   @waiting.truncate(1)
   loop {
     await until not @waiting.is_empty()
-    cue = @waiting.remove(0)
+
+    // On a slow page, an answer from the audio thread takes a whole frame, and each frame brings a
+    // cue. So all that's waiting goes at once, or a poke's extra cue would never be caught up.
+    cues = replace(edit @waiting, [])
 
     // A suspended synthesizer still takes cues, and would save them all for when it's resumed.
-    peak = if audio.state == :running { await kept.run((edit it) => it.play(cue)) } else { 0.0 }
+    @is_answer_due = true
+    peak = if audio.state == :running {
+      await kept.run((edit it) => play_all(edit it, cues))
+    } else {
+      0.0
+    }
+
+    @is_answer_due = false
     @level = max(peak, 0.93 * @level)
   }
+}
+
+// Returns the loudest sample since the last cues.
+fn play_all(edit synth: Synth, cues: [Cue]) -> F64 {
+  var peak = 0.0
+  for cue in cues { peak = max(peak, synth.play(cue)) }
+
+  peak
 }

@@ -14,6 +14,7 @@ import ./bucket_control { BucketControl, words_on }
 import ./picture/pails
 import ./rules/buckets { Bucket }
 import ./picture/spills
+import ./output
 import ./state
 
 // Sizes a canvas to the stage, which also wipes it, and gives a pen that draws in CSS pixels.
@@ -44,6 +45,7 @@ fn animate(canvas: HTMLCanvasElement) {
     }
 
     paint(pen, stage, sheet)
+    await output.let_catch_up()
   }
 }
 
