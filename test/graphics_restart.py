@@ -1,0 +1,30 @@
+#!/usr/bin/env -S python3 -B
+"""Tests that the picture comes back by itself when the browser's graphics restart."""
+from support import chromium
+from support.looking import WatchedPage
+from support.page import wait_until
+
+
+def restart_graphics(page):
+    page.tab.evaluate("sight.restorations = 0")
+    page.tab.call("Browser.crashGpuProcess")
+    wait_until("the graphics return", lambda: page.tab.evaluate("sight.restorations") == 2)
+    page.settle()
+
+
+def carry_on_after_restarts(page, ratio):
+    page.resize(1280, 800, ratio)
+    for _ in range(2):
+        fallen = page.ledger()[3]
+        restart_graphics(page)
+        points = [(640, 420), (200, 110), (1080, 110), (735, 510)]
+        street, *cloth, bucket = page.colors_at([(x * ratio, y * ratio) for x, y in points])
+        assert street[2] > 50, f"the street is {street}"
+        assert all(red > blue for red, _, blue in cloth), f"the awning's ends are {cloth}"
+        assert bucket[1] > 1.2 * max(bucket[0], bucket[2]), f"the green bucket is {bucket}"
+        wait_until("the rain goes on", lambda: page.ledger()[3] > fallen)
+
+
+for ratio in [2, 1]:
+    with chromium.open_tab() as tab:
+        carry_on_after_restarts(WatchedPage(tab), ratio)

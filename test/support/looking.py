@@ -1,0 +1,25 @@
+"""Looks at the built page as it shows on the screen."""
+import json
+
+from support.page import Page
+
+
+class WatchedPage(Page):
+    def __init__(self, tab):
+        super().__init__(tab, helpers=["sight.js"])
+
+    def set_still(self, is_still):
+        self.tab.evaluate(f"sight.isStill = {json.dumps(is_still)}")
+        self.settle()
+
+    def settle(self):
+        for _ in range(3):
+            self.tab.evaluate("new Promise(requestAnimationFrame)")
+
+    def screenshot(self):
+        return self.tab.call("Page.captureScreenshot", optimizeForSpeed=True)["data"]
+
+    def colors_at(self, points):
+        """The points are in the screen's own pixels."""
+        colors = f"sight.colorsOf('{self.screenshot()}')"
+        return self.tab.evaluate(f"{colors}.then(at => {json.dumps(points)}.map(it => at(...it)))")
