@@ -37,6 +37,9 @@ fn animate(canvas: HTMLCanvasElement) {
   sheet = WashSheet()
   var stage = measure(canvas)
   var pen = fit(canvas, stage)
+
+  // When the browser's graphics restart, a canvas comes back blank, and its pen is reset.
+  canvas.on_contextrestored(_ => _ = fit(canvas, measure(canvas)))
   loop {
     state.advance_to(await Window.next_frame())
     if measure(canvas) != stage {
@@ -69,7 +72,12 @@ fn paint(pen: Pen, stage: Stage, sheet: WashSheet) {
 }
 
 fn keep_street_painted(canvas: HTMLCanvasElement) {
-  ResizeObserver(_ => street.paint(fit(canvas, measure(canvas)), measure(canvas))).observe(canvas)
+  ResizeObserver(_ => paint_street(canvas)).observe(canvas)
+  canvas.on_contextrestored(_ => paint_street(canvas))
+}
+
+fn paint_street(canvas: HTMLCanvasElement) {
+  street.paint(fit(canvas, measure(canvas)), measure(canvas))
 }
 
 pub view Scene() {
