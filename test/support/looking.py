@@ -6,7 +6,7 @@ from support.page import Page
 
 class WatchedPage(Page):
     def __init__(self, tab):
-        super().__init__(tab, helpers=["sight.js"])
+        super().__init__(tab, helpers=["wiretap.js", "sight.js"])
 
     def set_still(self, is_still):
         self.tab.evaluate(f"sight.isStill = {json.dumps(is_still)}")
@@ -15,6 +15,12 @@ class WatchedPage(Page):
     def settle(self):
         for _ in range(3):
             self.tab.evaluate("new Promise(requestAnimationFrame)")
+
+    def force_colors(self, scheme):
+        """Turns on a high-contrast theme, which is "light" or "dark"."""
+        features = {"forced-colors": "active", "prefers-color-scheme": scheme}
+        media = [{"name": name, "value": value} for name, value in features.items()]
+        self.tab.call("Emulation.setEmulatedMedia", features=media)
 
     def screenshot(self):
         return self.tab.call("Page.captureScreenshot", optimizeForSpeed=True)["data"]

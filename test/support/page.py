@@ -13,6 +13,8 @@ LIMIT = 0.451
 
 PATIENCE_SECONDS = 30
 
+ROPES = ["Back left rope", "Back right rope", "Front left rope", "Front right rope"]
+
 
 def wait_until(what, condition):
     deadline = time.monotonic() + PATIENCE_SECONDS

@@ -1,7 +1,7 @@
 """Times how soon the built page is heard, at a chosen frame rate."""
 import time
 
-from support.page import LIMIT, Page, wait_until
+from support.page import LIMIT, ROPES, Page, wait_until
 
 PROMPT_SECONDS = 0.5
 
@@ -9,7 +9,6 @@ PROMPT_SECONDS = 0.5
 STRUCK = 0.04
 
 WHITE = '[aria-label="Tip out the white bucket"]'
-ROPES = ["Back left rope", "Back right rope", "Front left rope", "Front right rope"]
 
 
 def strikes_in(log):
