@@ -37,7 +37,7 @@ def look_the_same_after_restarts(page, width, height, ratio):
     before = page.screenshot()
     for _ in range(2):
         restart_graphics(page)
-        assert page.screenshot() == before, f"{width} by {height} looks different at a ratio of {ratio}"
+        assert page.looks_like(before), f"{width} by {height} looks different at a ratio of {ratio}"
 
 
 for ratio in [2, 1]:

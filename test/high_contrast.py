@@ -33,6 +33,26 @@ def see_the_bars(page):
         assert are_distinct(start, end), f"{bar} is {start} where it's filled, and {end} where it isn't"
 
 
+def see_every_mark(page):
+    """Whatever paints a mark in the ordinary look has to be missed if it's taken away in this one."""
+    whole = page.screenshot()
+    unseen = []
+    for i in range(page.tab.evaluate("marks.length")):
+        box = page.tab.evaluate(f"marks[{i}].getBoundingClientRect().toJSON()")
+        shown = page.screenshot(box)
+
+        # Any words in it stay, since they'd show without it.
+        page.tab.evaluate(f"""
+            marks[{i}].style.visibility = 'hidden';
+            for (const part of marks[{i}].children) if (part.textContent) part.style.visibility = 'visible';
+        """)
+        if page.looks_like(shown, box):
+            unseen.append(page.tab.evaluate(f"marks[{i}].ariaLabel ?? marks[{i}].classList[0] ?? marks[{i}].outerHTML"))
+        page.tab.evaluate(f"marks[{i}].style.visibility = ''")
+    assert page.looks_like(whole), "the page didn't keep still"
+    assert not unseen, f"these can't be seen: {unseen}"
+
+
 with chromium.open_tab() as tab:
     page = WatchedPage(tab)
     page.resize(1280, 800)
@@ -48,8 +68,11 @@ with chromium.open_tab() as tab:
         return page.meter() > 5 and min(drops) > 0.05 * sum(drops)
 
     wait_until("the meter and the bars have some length", stops_with_every_bar_begun)
+    assert tab.evaluate("(window.marks = sight.marks()).length") >= 15
     for scheme in ["light", "dark"]:
         page.force_colors(scheme)
+        time.sleep(0.3)  # Some colors fade to their new ones.
+        see_every_mark(page)
         see_the_ropes(page)
         see_the_bars(page)
-        print(f"ok: the ropes and the bars show in a {scheme} theme")
+        print(f"ok: everything shows in a {scheme} theme")

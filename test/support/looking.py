@@ -22,8 +22,12 @@ class WatchedPage(Page):
         media = [{"name": name, "value": value} for name, value in features.items()]
         self.tab.call("Emulation.setEmulatedMedia", features=media)
 
-    def screenshot(self):
-        return self.tab.call("Page.captureScreenshot", optimizeForSpeed=True)["data"]
+    def screenshot(self, box=None):
+        clip = {"clip": {**box, "scale": 1}} if box else {}
+        return self.tab.call("Page.captureScreenshot", optimizeForSpeed=True, **clip)["data"]
+
+    def looks_like(self, screenshot, box=None):
+        return self.tab.evaluate(f"sight.lookAlike('{screenshot}', '{self.screenshot(box)}')")
 
     def colors_at(self, points):
         """The points are in the screen's own pixels."""
