@@ -22,6 +22,11 @@ dd { margin: 0; font-variant-numeric: tabular-nums }
   transition: background-size 0.2s linear;
 }
 
+/* A high-contrast theme would remove the bars, so they take its colors themselves. */
+@media (forced-colors: active) {
+  .drumming div { --track: color-mix(in srgb, CanvasText 25%, Canvas); color: CanvasText; forced-color-adjust: none }
+}
+
 .drumming dt { color: inherit }
 .ledger div { padding-block: 0.1rem }
 .ledger .total { margin-top: 0.2rem; padding-top: 0.3rem; border-top: 1px solid #3b4a5d }

@@ -31,6 +31,11 @@ p { margin: 0; color: var(--quiet); font-size: 0.8rem; line-height: 1.35 }
 .level { flex: 1; height: 6px; overflow: hidden; border-radius: 3px; background: var(--track) }
 .level div { height: 100%; background: #7fd0a4 }
 
+@media (forced-colors: active) {
+  .level { outline: 1px solid }
+  .level div { background: CanvasText }
+}
+
 .sliders { display: grid; gap: 0.4rem }
 .slider { display: grid; grid-template-columns: 3.4rem 1fr 4.3rem; gap: 0.6rem; align-items: center }
 .slider input { width: 100%; min-width: 0 }

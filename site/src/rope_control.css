@@ -14,6 +14,9 @@ input {
   background: var(--rope);
   cursor: ns-resize;
   touch-action: none;
+
+  /* It's part of the picture, which keeps its colors in a high-contrast theme. */
+  forced-color-adjust: none;
 }
 
 input::-webkit-slider-runnable-track { width: 18px; height: auto; background: none }
