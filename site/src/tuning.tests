@@ -276,3 +276,44 @@ test "no line crosses the label of a red bucket that the rain has filled to 4.2 
     expect labels(tab)[0] == "D3 4.2 L"
   }
 }
+
+// Presses the mouse at a point of the picture, moves it this far, and lets go.
+fn press_at(tab: BrowserTab, x: F64, y: F64, rightward: F64 = 0.0, upward: F64 = 0.0) {
+  tab.point_at(css(".scene"), x, y)
+  tab.pointer_down()
+  tab.point_at(css(".scene"), x + rightward, y - upward)
+  tab.pointer_up()
+}
+
+test "a swipe, a click and a drag in a bucket's mouth leave the one behind it alone" {
+  set_time_limit(240s)
+  tab = after_a_storm()
+  for bucket in [white, red] { carry(tab, bucket, 0.0) }
+  press_times(tab, white, "up", 2)
+  press_times(tab, red, "up", 5)
+  (stood, behind, pooled) = (tab.bounding_box(white), tab.bounding_box(red), on_ground(tab))
+  press_at(tab, 91.0, 506.0, upward: 40.0)
+  expect labels(tab)[3] == "A4 3.4 L" and on_ground(tab) == pooled - 1_143
+  press_at(tab, 91.0, 506.0)
+  expect labels(tab)[3] == "D4 0.0 L"
+  wait(1s)
+  press_at(tab, 91.0, 506.0, rightward: 300.0)
+  expect tab.bounding_box(white).x.is_near(stood.x + 300.0, 30.0)
+  expect tab.bounding_box(red) == behind and numbers(tab, ".ledger")[1] == 11_429
+}
+
+test "a swipe from a bucket's mouth tunes it, by mouse or by finger, and doesn't scroll" {
+  set_time_limit(240s)
+  tab = after_a_storm()
+  press_at(tab, 762.0, 475.0, upward: 40.0)
+  expect labels(tab)[2] == "C4 1.4 L" and numbers(tab, ".ledger")[1] == 1_429
+  for (width, height, x, y) in [(390, 800, 232.0, 344.0), (844, 390, 502.0, 251.0)] {
+    tab.press_in(green, "down")
+    tab.resize(width, height)
+    wait(200ms)
+    tab.finger_down(css(".scene"), x, y)
+    tab.finger_move(css(".scene"), x, y - 40.0)
+    tab.finger_up()
+    expect labels(tab)[2] == "C4 1.4 L" and tab.bounding_box(css("main")).y == 0.0
+  }
+}
