@@ -291,12 +291,15 @@ test "a swipe, a click and a drag in a bucket's mouth leave the one behind it al
   for bucket in [white, red] { carry(tab, bucket, 0.0) }
   press_times(tab, white, "up", 2)
   press_times(tab, red, "up", 5)
+  wait(1s)
   (stood, behind, pooled) = (tab.bounding_box(white), tab.bounding_box(red), on_ground(tab))
   press_at(tab, 91.0, 506.0, upward: 40.0)
   expect labels(tab)[3] == "A4 3.4 L" and on_ground(tab) == pooled - 1_143
   press_at(tab, 91.0, 506.0)
   expect labels(tab)[3] == "D4 0.0 L"
-  wait(1s)
+
+  // It's in the middle of its tip.
+  wait(400ms)
   press_at(tab, 91.0, 506.0, rightward: 300.0)
   expect tab.bounding_box(white).x.is_near(stood.x + 300.0, 30.0)
   expect tab.bounding_box(red) == behind and numbers(tab, ".ledger")[1] == 11_429
@@ -305,12 +308,15 @@ test "a swipe, a click and a drag in a bucket's mouth leave the one behind it al
 test "a swipe from a bucket's mouth tunes it, by mouse or by finger, and doesn't scroll" {
   set_time_limit(240s)
   tab = after_a_storm()
+  wait(1s)
   press_at(tab, 762.0, 475.0, upward: 40.0)
   expect labels(tab)[2] == "C4 1.4 L" and numbers(tab, ".ledger")[1] == 1_429
-  for (width, height, x, y) in [(390, 800, 232.0, 344.0), (844, 390, 502.0, 251.0)] {
+  for (width, height) in [(390, 800), (844, 390)] {
     tab.press_in(green, "down")
     tab.resize(width, height)
     wait(200ms)
+    box = tab.bounding_box(green)
+    (x, y) = (box.x + box.width / 2.0, box.y - 0.06 * box.height)
     tab.finger_down(css(".scene"), x, y)
     tab.finger_move(css(".scene"), x, y - 40.0)
     tab.finger_up()

@@ -5,16 +5,16 @@ from support.page import Page
 
 
 class WatchedPage(Page):
-    def __init__(self, tab):
-        super().__init__(tab, helpers=["wiretap.js", "sight.js"])
+    def __init__(self, tab, helpers=()):
+        super().__init__(tab, helpers=["wiretap.js", "sight.js", *helpers])
 
     def set_still(self, is_still):
         self.tab.evaluate(f"sight.isStill = {json.dumps(is_still)}")
         self.settle()
 
     def settle(self):
-        for _ in range(3):
-            self.tab.evaluate("new Promise(requestAnimationFrame)")
+        for _ in range(2):
+            self.tab.evaluate("sight.nextPaint()")
 
     def force_colors(self, scheme):
         """Turns on a high-contrast theme, which is "light" or "dark"."""

@@ -104,6 +104,24 @@ class Page:
         """Moves the date on, and not the frames' clock, as a sleeping device does."""
         self.tab.evaluate(f"{{ const now = Date.now; Date.now = () => now() + {minutes} * 60000 }}")
 
+    def hush(self):
+        """Leaves nothing dripping, the buckets empty, and some water on the ground."""
+        for slider in ["Rain", "Wind"]:
+            self.slide(slider, 0)
+        for rope in ROPES:
+            self.slide(rope, 100)
+        wait_until("some water has run off", lambda: sum(self.ledger()[1:3]) > 3)
+        for rope in ROPES:
+            self.slide(rope, 0)
+
+        def is_still():
+            before = self.ledger()
+            time.sleep(2)
+            return self.ledger() == before
+
+        wait_until("nothing drips", is_still)
+        self.tab.evaluate("document.querySelectorAll('.buckets button').forEach(it => it.click())")
+
     def time_left(self):
         return self.tab.evaluate("document.querySelector('[role=timer]')?.textContent ?? ''")
 

@@ -8,6 +8,15 @@
     else paint((stillAt = now));
   });
 
+  // The picture is wiped once a frame, just before it's painted.
+  const wipe = CanvasRenderingContext2D.prototype.clearRect;
+  let painting = Promise.withResolvers();
+  CanvasRenderingContext2D.prototype.clearRect = function (...area) {
+    wipe.apply(this, area);
+    painting.resolve();
+    painting = Promise.withResolvers();
+  };
+
   async function decode(png) {
     const picture = await createImageBitmap(new Blob([Uint8Array.from(atob(png), it => it.charCodeAt(0))]));
     const pen = new OffscreenCanvas(picture.width, picture.height).getContext("2d", { willReadFrequently: true });
@@ -38,6 +47,6 @@
     });
   }
 
-  window.sight = { isStill: false, restorations: 0, colorsOf, lookAlike, marks };
+  window.sight = { isStill: false, restorations: 0, nextPaint: () => painting.promise, colorsOf, lookAlike, marks };
   addEventListener("contextrestored", () => (sight.restorations += 1), { capture: true });
 })();

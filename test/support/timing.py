@@ -1,7 +1,7 @@
 """Times how soon the built page is heard, at a chosen frame rate."""
 import time
 
-from support.page import LIMIT, ROPES, Page, wait_until
+from support.page import LIMIT, Page, wait_until
 
 PROMPT_SECONDS = 0.5
 
@@ -32,24 +32,6 @@ class TimedPage(Page):
     def listen(self):
         self.press("Listen")
         wait_until("the synthesizer is running", lambda: not self.is_silent())
-
-    def hush(self):
-        """Leaves nothing dripping, the buckets empty, and some water on the ground."""
-        for slider in ["Rain", "Wind"]:
-            self.slide(slider, 0)
-        for rope in ROPES:
-            self.slide(rope, 100)
-        wait_until("some water has run off", lambda: sum(self.ledger()[1:3]) > 3)
-        for rope in ROPES:
-            self.slide(rope, 0)
-
-        def is_still():
-            before = self.ledger()
-            time.sleep(2)
-            return self.ledger() == before
-
-        wait_until("nothing drips", is_still)
-        self.tab.evaluate("document.querySelectorAll('.buckets button').forEach(it => it.click())")
 
     def press_down(self):
         self.press_key(WHITE, "ArrowDown", 40)

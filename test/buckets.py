@@ -1,0 +1,56 @@
+#!/usr/bin/env -S python3 -B
+"""Stands the buckets in drawn places, and compares what shows with what takes a press."""
+import random
+import time
+
+from support import chromium
+from support.looking import WatchedPage
+
+NAMES = ["red", "yellow", "green", "white"]
+WINDOWS = [(1280, 800), (390, 800), (844, 390)]
+
+
+def crowd(page, draw):
+    """They hide each other only along the sides, so each goes to an end, and maybe some way back."""
+    ends = draw.choice([["Left"] * 4, ["Right"] * 4, draw.choices(["Left", "Right"], k=4)])
+    places = list(zip(draw.sample(NAMES, 4), ends))
+    for name, end in places:
+        press(page, name, end, 104)
+    for name, end in reversed(places):
+        press(page, name, "Right" if end == "Left" else "Left", draw.choice([0, 0, draw.randint(1, 16)]))
+
+
+def press(page, name, arrow, times):
+    page.tab.evaluate(f"buckets.press('{name}', 'Arrow{arrow}', {times})")
+
+
+def expect_none(page, faults, when):
+    page.settle()
+    found = page.tab.evaluate(f"buckets.{faults}()")
+    assert not found, f"{when}, there are {len(found)} {faults}, such as {found[:3]}"
+
+
+def stop_in_a_tip(page, name, seconds):
+    press(page, name, "Up", 1)
+    page.tab.evaluate(f"buckets.tip('{name}')")
+    time.sleep(seconds)
+    page.set_still(True)
+
+
+with chromium.open_tab() as tab:
+    page = WatchedPage(tab, helpers=["buckets.js"])
+    page.hush()
+    draw = random.Random(1)
+    for width, height in WINDOWS:
+        page.resize(width, height)
+        for turn in range(10):
+            crowd(page, draw)
+            when = f"at {width} by {height}, in lineup {turn}"
+            if turn == 0:
+                time.sleep(1)  # The buckets that were tipped stand up again.
+            expect_none(page, "wrongPresses", when)
+            if turn >= 8:
+                stop_in_a_tip(page, draw.choice(NAMES), draw.uniform(0.1, 0.7))
+                expect_none(page, "wrongPresses", f"{when}, during a tip")
+                page.set_still(False)
+        print(f"ok: each press finds its bucket at {width} by {height}")

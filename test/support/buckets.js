@@ -1,0 +1,71 @@
+// Tells which bucket shows at a point by the picture's own pixels, and not by any of its geometry.
+(() => {
+  const paints = { red: [214, 78, 66], yellow: [232, 184, 62], green: [78, 172, 120], white: [222, 228, 232] };
+  const names = Object.keys(paints);
+  const mix = (from, to, share) => from.map((level, i) => level + (to[i] - level) * share);
+  const buttonOf = name => document.querySelector(`[aria-label="Tip out the ${name} bucket"]`);
+
+  // An empty bucket has its rim's color, its mouth's, and every shade down its side.
+  const shadesOf = paint => [
+    mix([17, 26, 37], paint, 0.25),
+    ...Array.from({ length: 76 }, (_, percent) => mix(paint, [10, 16, 28], percent / 100)),
+  ];
+  const shades = names.map(name => [name, shadesOf(paints[name])]);
+  const known = new Map();
+
+  function bucketIn(color) {
+    const isNear = shade => shade.every((level, i) => Math.abs(level - color[i]) < 3);
+    const key = color.join();
+    if (!known.has(key)) known.set(key, color[3] === 255 && shades.find(([, all]) => all.some(isNear))?.[0]);
+    return known.get(key);
+  }
+
+  function look() {
+    const canvas = document.querySelector("#picture");
+    const { width, height } = canvas;
+    const pen = new OffscreenCanvas(width, height).getContext("2d", { willReadFrequently: true });
+    pen.drawImage(canvas, 0, 0);
+    const { data } = pen.getImageData(0, 0, width, height);
+    const at = (x, y) => bucketIn(data.subarray(4 * (Math.floor(y) * width + Math.floor(x))).subarray(0, 4));
+
+    // An edge could be either's, so it's neither's.
+    const sides = [[-1, 0], [1, 0], [0, -1], [0, 1]];
+    const showsAt = (x, y) => at(x, y) && sides.every(([dx, dy]) => at(x + dx, y + dy) === at(x, y)) && at(x, y);
+    return { width, height, showsAt };
+  }
+
+  // The boxes of the letters themselves, which may be taller than their lines.
+  const wordsOf = name => [...buttonOf(name).querySelectorAll("b, small")].map(line => {
+    const range = new Range();
+    range.selectNodeContents(line);
+    return range.getBoundingClientRect();
+  });
+
+  const isNear = (box, x, y, by) => box.left - by < x && x < box.right + by && box.top - by < y && y < box.bottom + by;
+
+  // Where a press would miss the bucket that shows there, or whose label does.
+  function wrongPresses() {
+    const { width, height, showsAt } = look();
+    const words = names.flatMap(name => wordsOf(name).map(box => [name, box]));
+    const [wrong, seen, step] = [[], new Set(), Math.ceil(width / 400)];
+    for (let y = Math.floor(height / 2); y < height - 1; y += step) {
+      for (let x = 1; x < width - 1; x += step) {
+        const labelsWithin = by => words.filter(([, box]) => isNear(box, x, y, by)).map(([name]) => name);
+        const name = labelsWithin(-1)[0] ?? showsAt(x, y);
+        if (!name) continue;
+        seen.add(showsAt(x, y));
+
+        // A label's edge could be either's too.
+        const pressed = document.elementFromPoint(x, y);
+        if (![name, ...labelsWithin(1.5)].some(it => buttonOf(it).contains(pressed))) wrong.push(`${name} at (${x}, ${y})`);
+      }
+    }
+    return [...names.filter(name => !seen.has(name)).map(name => `${name} doesn't show`), ...wrong];
+  }
+
+  function press(name, key, times) {
+    for (let i = 0; i < times; i++) buttonOf(name).dispatchEvent(new KeyboardEvent("keydown", { key, bubbles: true }));
+  }
+
+  window.buckets = { press, tip: name => buttonOf(name).click(), wrongPresses };
+})();
