@@ -60,7 +60,9 @@ Checked at run time: that the page sends a volume from 0 to 1. So are the indexe
 - Proved (shelter.stet): a step goes exactly one note that way, and no less water rings that note. It moves no water just when the scale ends there or the ground has too little. What the bucket gains, the ground loses, and the awning and All that fell are untouched.
 - Only tested: which note each amount rings, telling a swipe from a drag or a click, the keys, and that the level, the label and the figures follow.
 
-**Tuning one bucket never moves another, or changes its water.** That's proved once the page has picked the bucket. Picking it isn't proved, and has a known bug: a press in a bucket's mouth can go to the one behind it (REVIEWS.md, bug 2).
+**Tuning one bucket never moves another, or changes its water.** That's proved once the page has picked the bucket.
+
+**A press goes to the bucket that shows at that point,** mouth and rim included, even while it's being tipped, or to the one whose label is there. Where none shows, a near miss may still count. That's only tested, by test/buckets.py, which compares the picture's pixels with what takes the pointer.
 
 **A bucket always rings the note that its label shows.** Each press or swipe rings it once, at the note that it ends on, even if no water moved. There's no slosh, and it never starts the sound.
 

@@ -1,9 +1,10 @@
+/* A press goes to a label first, then to the nearest silhouette, and last to a near miss. Those are
+   stacked across all the buckets, so a button mustn't have a z-index or a transform of its own. */
 button {
   position: absolute;
-  translate: -50% -94%;
-  container-type: size;
   min-height: 0;
   padding: 0;
+  border: 0;
   background: none;
   color: #fff;
   text-align: center;
@@ -15,18 +16,36 @@ button {
   pointer-events: none;
 }
 
-/* Only the bucket's tapered shape takes the pointer, since another may show beside its foot. */
+/* A near miss is a press where the bucket stands, even while it's tipped away from there. */
 button::before {
   content: "";
   position: absolute;
-  inset: 0;
+  inset: -15% 0 0;
   clip-path: polygon(0 0, 100% 0, 87% 100%, 13% 100%);
   pointer-events: auto;
 }
 
+svg { position: absolute; left: 50%; top: 94%; width: 1px; height: 1px; overflow: visible; opacity: 0 }
+g { stroke: black; pointer-events: all }
+
 button:active { cursor: grabbing }
 
 /* The label shrinks to fit a low bucket. */
-span { display: grid; justify-items: center; padding-top: min(10%, 18cqh) }
-b { font: 700 min(clamp(0.8rem, 1.8vw, 1.6rem), 41cqh) / 1.05 var(--font-heading) }
-small { color: inherit; font-size: min(clamp(0.6rem, 1.05vw, 0.9rem), 32cqh); font-variant-numeric: tabular-nums }
+span {
+  position: absolute;
+  inset: 0;
+  z-index: 100;
+  display: grid;
+  place-content: center;
+  justify-items: center;
+  padding-top: min(10%, 0.18 * var(--height));
+}
+
+span > * { pointer-events: auto }
+b { font: 700 min(clamp(0.8rem, 1.8vw, 1.6rem), 0.41 * var(--height)) / 1.05 var(--font-heading) }
+
+small {
+  color: inherit;
+  font-size: min(clamp(0.6rem, 1.05vw, 0.9rem), 0.32 * var(--height));
+  font-variant-numeric: tabular-nums;
+}

@@ -1,5 +1,5 @@
 import page { Rect }
-import ./picture/pails { middle_in_view, nearness_of, pail_at }
+import ./picture/pails { Pail, middle_in_view, nearness_of, pail_at, rim_width, taper }
 import ./picture/stage { Point, Stage }
 import ./rules/buckets { Bucket, Direction, Spot, last_spot }
 import ./state
@@ -26,12 +26,13 @@ fn point_of(event: PointerEvent) -> Point { Point { x: event.client_x, y: event.
 
 // A clear button over the painted bucket. A click tips it out. The left and right arrows or a drag
 // move it, and the up and down arrows or a swipe tune it.
-pub view BucketControl(bucket: Bucket) {
+pub view BucketControl(bucket: Bucket, stage: Stage) {
   var grip: Grip? = none
   var was_dragged = false
   var pressing_pointers: List<Int> = []
   var is_space_held = false
   live pail = pail_at(percentages, bucket, state.shelter.lineup.spot_of(bucket))
+  live painted = pail_at(stage, bucket, state.shelter.lineup.spot_of(bucket))
   live label_shift = middle_in_view(percentages, state.shelter.lineup, bucket) - @pail.foot.x
   live held = state.shelter.water.held_by(bucket)
 
@@ -106,11 +107,11 @@ pub view BucketControl(bucket: Bucket) {
     aria-describedby="bucket-{bucket.name}"
     aria-keyshortcuts="ArrowLeft ArrowRight ArrowUp ArrowDown"
     data-tip="Swipe up or down, or press ↑ or ↓, to tune it with water from the ground. Drag sideways to move it, or click to tip it out."
-    style.left="{@pail.foot.x}%"
-    style.top="{@pail.foot.y}%"
+    style.left="{@pail.foot.x - @pail.radius}%"
+    style.top="{@pail.foot.y - 0.94 * @pail.height}%"
     style.width="{2.0 * @pail.radius}%"
     style.height="{@pail.height}%"
-    style.z-index="{nearness_of(state.shelter.lineup, bucket)}"
+    style.--height="{@painted.height}px"
     on.pointerdown={grab(event)}
     on.pointermove={drag(event)}
     on.pointerup={lift(event)}
@@ -127,6 +128,11 @@ pub view BucketControl(bucket: Bucket) {
       if is_from_key or not @was_dragged { state.tip_out(bucket) }
     }
   >
+    <Silhouette
+      pail={@painted}
+      tipping={state.traces.tipping(bucket)}
+      nearness={nearness_of(state.shelter.lineup, bucket)}
+    />
     <span id="bucket-{bucket.name}" style.translate="{50.0 * @label_shift / @pail.radius}%">
       <b>{state.shelter.note_of(bucket).label()}</b>
       " "
@@ -135,6 +141,21 @@ pub view BucketControl(bucket: Bucket) {
       </small>
     </span>
   </button>
+}
+
+// Takes the pointer just where a bucket is painted: its mouth and rim, its side and its foot.
+view Silhouette(pail: Pail, tipping: F64, nearness: Int) {
+  live pose = pail.pose(tipping)
+
+  (top, bottom) = (pail.radius, taper * pail.radius)
+
+  <svg aria-hidden="true" style.z-index="{nearness}">
+    <g transform="translate(0 {-@pose.lift}) rotate({@pose.radians.to_degrees()})" stroke-width="0">
+      <ellipse cy={-pail.height} rx={top} ry={top * pail.flatness} stroke-width={rim_width * top}/>
+      <polygon points="{-top},{-pail.height} {top},{-pail.height} {bottom},0 {-bottom},0"/>
+      <ellipse rx={bottom} ry={bottom * pail.flatness}/>
+    </g>
+  </svg>
 }
 
 // Where a bucket's note and its amount are, from the picture's top left corner. They're measured,

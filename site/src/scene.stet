@@ -29,8 +29,8 @@ fn fit(canvas: HTMLCanvasElement, stage: Stage) -> Pen {
   pen
 }
 
-fn measure(canvas: HTMLCanvasElement) -> Stage {
-  Stage { width: F64(max(canvas.client_width, 1)), height: F64(max(canvas.client_height, 1)) }
+fn measure(box: HTMLElement) -> Stage {
+  Stage { width: F64(max(box.client_width, 1)), height: F64(max(box.client_height, 1)) }
 }
 
 fn animate(canvas: HTMLCanvasElement) {
@@ -81,7 +81,9 @@ fn paint_street(canvas: HTMLCanvasElement) {
 }
 
 pub view Scene() {
-  <div class="scene">
+  var stage = Stage { width: 1.0, height: 1.0 }
+
+  <div class="scene" on.mount={ResizeObserver(_ => @stage = measure(element)).observe(element)}>
     <canvas id="street" aria-hidden="true" on.mount={keep_street_painted(element)}></canvas>
     <canvas
       id="picture"
@@ -93,7 +95,7 @@ pub view Scene() {
     <BroomCaption/>
     for corner in Corner.all { <RopeControl corner={corner}/> }
     <div class="buckets">
-      for bucket in Bucket.all { <BucketControl bucket={bucket}/> }
+      for bucket in Bucket.all { <BucketControl bucket={bucket} stage={@stage}/> }
     </div>
   </div>
 }

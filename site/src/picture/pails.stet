@@ -29,8 +29,9 @@ table wet_color_of(bucket: Bucket) -> Str {
   :white  => "204 212 220"
 }
 
-const taper = 0.74
-const rim_width = 0.07
+// The foot's radius and the rim's width, as shares of the mouth's radius.
+pub const taper = 0.74
+pub const rim_width = 0.07
 
 pub fn pail_at(stage: Stage, bucket: Bucket, spot: Spot) -> Pail {
   place = place_of(cell_above(spot))
@@ -78,6 +79,19 @@ fn Pail.sides(self) -> (F64, F64) {
   (@foot.x - radius, @foot.x + radius)
 }
 
+// A bucket that's being tipped out is lifted this many pixels, and turned clockwise about its foot.
+pub data Pose { lift: F64, radians: F64 }
+
+pub fn Pail.pose(self, tipping: F64) -> Pose {
+  Pose { lift: 0.6 * @radius * (pi * tipping).sin(), radians: 1.5 * (pi * tipping).sin() }
+}
+
+fn move_to_foot(pen: Pen, pail: Pail, tipping: F64) {
+  pose = pail.pose(tipping)
+  pen.translate(pail.foot.x, pail.foot.y - pose.lift)
+  pen.rotate(pose.radians)
+}
+
 // Falling water goes between a bucket's inside and its outside, so they're painted separately.
 pub type Part = inside | outside
 
@@ -90,19 +104,17 @@ pub fn paint(
   part: Part,
   words_on: fn(Bucket) -> List<Rect>,
 ) {
-  for bucket in Bucket.all.sorted_by(it => nearness_of(shelter.lineup, it)) {
+  far_to_near = Bucket.all.sorted_by(it => nearness_of(shelter.lineup, it))
+  for i, bucket in far_to_near {
     pail = pail_of(stage, shelter, bucket)
     tipping = traces.tipping(bucket)
     if part == :inside { paint_ground(pen, pail, tipping) }
     pen.save()
-    for other in nearer_than(shelter.lineup, bucket) {
-      if traces.tipping(other) == 0.0 {
-        keep_out_of_mouth(pen, stage, pail_of(stage, shelter, other))
-      }
+    for other in far_to_near[i + 1..] {
+      keep_out_of_mouth(pen, stage, pail_of(stage, shelter, other), traces.tipping(other))
     }
 
-    pen.translate(pail.foot.x, pail.foot.y - 0.6 * pail.radius * (pi * tipping).sin())
-    pen.rotate(1.5 * (pi * tipping).sin())
+    move_to_foot(pen, pail, tipping)
     match part {
       :inside => paint_inside(pen, pail, color_of(bucket))
       :outside => {
@@ -119,11 +131,14 @@ pub fn paint(
 }
 
 // The insides are all painted first, so a bucket's outside would cover a nearer one's mouth.
-fn keep_out_of_mouth(pen: Pen, stage: Stage, pail: Pail) {
+fn keep_out_of_mouth(pen: Pen, stage: Stage, pail: Pail, tipping: F64) {
   lip = 0.5 * rim_width
   (across, up) = (pail.radius * (1.0 + lip), pail.radius * (pail.flatness + lip))
   pen.begin_path()
-  pen.ellipse(pail.foot.x, pail.foot.y - pail.height, across, up, 0, 0, 2.0 * pi)
+  pen.save()
+  move_to_foot(pen, pail, tipping)
+  pen.ellipse(0, -pail.height, across, up, 0, 0, 2.0 * pi)
+  pen.restore()
   pen.rect(0, 0, stage.width, stage.height)
   pen.clip(:evenodd)
 }
