@@ -323,3 +323,35 @@ test "a swipe from a bucket's mouth tunes it, by mouse or by finger, and doesn't
     expect labels(tab)[2] == "C4 1.4 L" and tab.bounding_box(css("main")).y == 0.0
   }
 }
+
+fn expect_labels_apart(tab: BrowserTab, wanted: List<Text>) {
+  for (width, height) in [(390, 800), (844, 390), (1280, 800)] {
+    tab.resize(width, height)
+    wait(200ms)
+    expect labels(tab) == wanted
+    picture = tab.bounding_box(css("#picture"))
+    lines = tab.bounding_boxes(css(".buckets span > *"))
+    for i, line in lines {
+      expect 0.0 < line.x and line.x + line.width < picture.width
+      expect 0.0 < line.y and line.y + line.height < picture.height and line.height > 10.0
+
+      // Each label has two lines, which may touch.
+      expect not lines[..i / 2 * 2].any(other => other.overlaps(line))
+    }
+  }
+}
+
+test "the labels of four buckets along one side can all be read, on a phone too" {
+  set_time_limit(240s)
+  tab = after_a_storm()
+  wait(1s)
+  x = each(0.0, 1279.0)
+  for bucket in [white, red, yellow, green] {
+    carry(tab, bucket, x)
+    press_times(tab, bucket, "up", 3)
+  }
+
+  expect_labels_apart(tab, ["G3 6.8 L", "C4 5.1 L", "E4 4.2 L", "A4 3.4 L"])
+  for bucket in [white, red, yellow, green] { press_times(tab, bucket, "up", 4) }
+  expect_labels_apart(tab, ["E4 Full", "A4 Full", "D5 Full", "G5 Full"])
+}
