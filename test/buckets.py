@@ -1,5 +1,5 @@
 #!/usr/bin/env -S python3 -B
-"""Stands the buckets in drawn places, and compares what shows with what takes a press."""
+"""Stands the buckets in drawn places, and compares what shows with the presses and the labels."""
 import random
 import time
 
@@ -37,20 +37,27 @@ def stop_in_a_tip(page, name, seconds):
     page.set_still(True)
 
 
+def wait_until_upright(page):
+    """A tip takes 56 ticks, and each frame has at least one."""
+    for _ in range(30):
+        page.settle()
+
+
 with chromium.open_tab() as tab:
     page = WatchedPage(tab, helpers=["buckets.js"])
     page.hush()
+    wait_until_upright(page)
     draw = random.Random(1)
     for width, height in WINDOWS:
         page.resize(width, height)
         for turn in range(10):
             crowd(page, draw)
             when = f"at {width} by {height}, in lineup {turn}"
-            if turn == 0:
-                time.sleep(1)  # The buckets that were tipped stand up again.
-            expect_none(page, "wrongPresses", when)
+            for faults in ["wrongPresses", "wrongLabels"]:
+                expect_none(page, faults, when)
             if turn >= 8:
                 stop_in_a_tip(page, draw.choice(NAMES), draw.uniform(0.1, 0.7))
                 expect_none(page, "wrongPresses", f"{when}, during a tip")
                 page.set_still(False)
-        print(f"ok: each press finds its bucket at {width} by {height}")
+                wait_until_upright(page)
+        print(f"ok: each press and each label has its own bucket at {width} by {height}")

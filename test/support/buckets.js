@@ -63,9 +63,50 @@
     return [...names.filter(name => !seen.has(name)).map(name => `${name} doesn't show`), ...wrong];
   }
 
+  const overlap = (a, b) => a.left < b.right && b.left < a.right && a.top < b.bottom && b.top < a.bottom;
+
+  // What keeps any label from being read, or from being plainly its own bucket's.
+  function wrongLabels() {
+    const { width, height, showsAt } = look();
+
+    // Each is tried with an amount as wide as any.
+    const amounts = names.map(name => buttonOf(name).querySelector("small").firstChild);
+    const shown = amounts.map(text => text.data);
+    for (const text of amounts) text.data = "10.0 L";
+    const wrong = names.flatMap(name => {
+      const [words, label] = [wordsOf(name), document.querySelector(`#bucket-${name}`)];
+      const others = names.filter(other => other !== name);
+      const ropes = [...document.querySelectorAll(".scene input")].map(it => it.getBoundingClientRect());
+      const beneath = new Set(words.flatMap(box => pointsIn(box).map(point => showsAt(...point))));
+      return Object.entries({
+        "is cut off": words.some(box => box.left < 0 || box.right > width || box.top < 0 || box.bottom > height),
+        "is too small": words.some(box => box.height < 10),
+        "is over another": others.flatMap(wordsOf).some(other => words.some(box => overlap(box, other))),
+        "is over a rope": ropes.some(rope => words.some(box => overlap(box, rope))),
+        "is over another bucket": others.some(other => beneath.has(other)),
+        "isn't on its bucket, or tied to it": !beneath.has(name) && !isTiedTo(name, label, showsAt),
+      }).filter(([, isWrong]) => isWrong).map(([fault]) => `${name}'s ${fault}`);
+    });
+    amounts.forEach((text, i) => (text.data = shown[i]));
+    return wrong;
+  }
+
+  function pointsIn(box) {
+    const steps = (from, to) => Array.from({ length: to - from }, (_, i) => from + i);
+    return steps(box.left, box.right).flatMap(x => steps(box.top, box.bottom).map(y => [x, y]));
+  }
+
+  // Whether a label has its bucket's color, and a line from it ends where that bucket shows.
+  function isTiedTo(name, label, showsAt) {
+    const [box, line] = [label.getBoundingClientRect(), getComputedStyle(label, "::before")];
+    const [x, y] = [box.left + parseFloat(line.left), box.bottom + parseFloat(line.height)];
+    const end = pointsIn({ left: x - 4, right: x + 6, top: y - 3, bottom: y + 5 }).map(point => showsAt(...point));
+    return getComputedStyle(label).backgroundColor === `rgb(${paints[name].join(", ")})` && end.includes(name);
+  }
+
   function press(name, key, times) {
     for (let i = 0; i < times; i++) buttonOf(name).dispatchEvent(new KeyboardEvent("keydown", { key, bubbles: true }));
   }
 
-  window.buckets = { press, tip: name => buttonOf(name).click(), wrongPresses };
+  window.buckets = { press, tip: name => buttonOf(name).click(), wrongPresses, wrongLabels };
 })();
