@@ -64,6 +64,8 @@ Checked at run time: that the page sends a volume from 0 to 1. So are the indexe
 
 **A press goes to the bucket that shows at that point,** mouth and rim included, even while it's being tipped, or to the one whose label is there. Where none shows, a near miss may still count. That's only tested, by test/buckets.py, which compares the picture's pixels with what takes the pointer.
 
+**Every label can be read, and is plainly its own bucket's.** If nearer buckets leave too little room on it, the label becomes a flag in the bucket's color, on a pole that stands on its rim (site/src/picture/labels.stet). That's only tested, in drawn lineups at 1280 by 800, 390 by 800 and 844 by 390.
+
 **A bucket always rings the note that its label shows.** Each press or swipe rings it once, at the note that it ends on, even if no water moved. There's no slosh, and it never starts the sound.
 
 - Proved (score.stet): a bucket's chime begins with the pitch of the note for the water that it holds.

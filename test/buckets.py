@@ -50,6 +50,9 @@ with chromium.open_tab() as tab:
     draw = random.Random(1)
     for width, height in WINDOWS:
         page.resize(width, height)
+
+        # The broom is aimed so that its handle hides none of the buckets along the sides.
+        tab.call("Input.dispatchMouseEvent", type="mouseMoved", x=0.35 * width, y=100)
         for turn in range(10):
             crowd(page, draw)
             when = f"at {width} by {height}, in lineup {turn}"

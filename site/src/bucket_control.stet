@@ -1,5 +1,6 @@
 import page { Rect }
-import ./picture/pails { Pail, middle_in_view, nearness_of, pail_at, rim_width, taper }
+import ./picture/labels { Flag, Placing, placing_of }
+import ./picture/pails { Pail, color_of, nearness_of, pail_at, rim_width, taper }
 import ./picture/stage { Point, Stage }
 import ./rules/buckets { Bucket, Direction, Spot, last_spot }
 import ./state
@@ -33,8 +34,6 @@ pub view BucketControl(bucket: Bucket, stage: Stage) {
   var is_space_held = false
   live pail = pail_at(percentages, bucket, state.shelter.lineup.spot_of(bucket))
   live painted = pail_at(stage, bucket, state.shelter.lineup.spot_of(bucket))
-  live label_shift = middle_in_view(percentages, state.shelter.lineup, bucket) - @pail.foot.x
-  live held = state.shelter.water.held_by(bucket)
 
   fn report_hold() {
     state.hold_bucket(bucket, @is_space_held or not @pressing_pointers.is_empty())
@@ -133,14 +132,31 @@ pub view BucketControl(bucket: Bucket, stage: Stage) {
       tipping={state.traces.tipping(bucket)}
       nearness={nearness_of(state.shelter.lineup, bucket)}
     />
-    <span id="bucket-{bucket.name}" style.translate="{50.0 * @label_shift / @pail.radius}%">
-      <b>{state.shelter.note_of(bucket).label()}</b>
-      " "
-      <small>
-        if @held == bucket.capacity { "Full" } else { "{@held / 1000}.{@held / 100 % 10} L" }
-      </small>
-    </span>
+    <Label bucket={bucket} placing={placing_of(stage, state.shelter.lineup, bucket)}/>
   </button>
+}
+
+// It's the same element wherever it's placed, so that a finger can drag its bucket by it.
+view Label(bucket: Bucket, placing: Placing) {
+  live held = state.shelter.water.held_by(bucket)
+  live shift = if placing is :on_bucket(pixels) { pixels } else { 0.0 }
+  live flag: Flag? = if placing is :flag(it) { it } else { none }
+
+  <span
+    id="bucket-{bucket.name}"
+    class.flag={@flag is not none}
+    class.flies-right={@flag?.flies_right == true}
+    style.translate="{@shift}px"
+    style.--color="rgb({color_of(bucket)})"
+    style.--rise="{@flag?.rise else 0.0}px"
+    style.--flags-below="{@flag?.flags_below else 0}"
+  >
+    <b>{state.shelter.note_of(bucket).label()}</b>
+    " "
+    <small>
+      if @held == bucket.capacity { "Full" } else { "{@held / 1000}.{@held / 100 % 10} L" }
+    </small>
+  </span>
 }
 
 // Takes the pointer just where a bucket is painted: its mouth and rim, its side and its foot.

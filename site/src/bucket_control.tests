@@ -154,7 +154,7 @@ fn painted_at(tab: BrowserTab, x: F64, y: F64) -> Bucket? {
   if color.g > color.r and color.g > color.b { :green } else { none }
 }
 
-test "wherever a bucket shows, it takes the pointer, and its label is on it" {
+test "wherever a bucket shows, it takes the pointer, and its label is on it or flies from it" {
   set_time_limit(120s)
   (near, far) = each((red, green), (green, red))
   (near_x, far_x) = each((0.0, 0.0), (1279.0, 1120.0), (180.0, 230.0))
@@ -166,7 +166,14 @@ test "wherever a bucket shows, it takes the pointer, and its label is on it" {
   for bucket in [Bucket.red, Bucket.green] {
     (button, note) = ("Tip out the {bucket.name} bucket", css("#bucket-{bucket.name} b"))
     (box, words) = (tab.bounding_box(button), tab.bounding_box(note))
-    expect painted_at(tab, words.x + words.width / 2.0, words.y + words.height / 2.0) == bucket
+    if button == far and tab.count(css(".flag")) == 1 {
+      flag = tab.bounding_box(css("#bucket-{bucket.name}.flag"))
+      pole = if flag.x < 640.0 { flag.x + 1.0 } else { flag.x + flag.width - 1.0 }
+      expect painted_at(tab, pole, box.y - 0.06 * box.height) == bucket
+    } else {
+      expect painted_at(tab, words.x + words.width / 2.0, words.y + words.height / 2.0) == bucket
+    }
+
     for step in 1..12 {
       (x, y) = (box.width * F64(step) / 12.0, 0.85 * box.height)
 

@@ -14,7 +14,7 @@ import ./traces { Traces }
 // `flatness` is how deep its mouth and its foot look, as a share of their width.
 pub data Pail { foot: Point, radius: F64, height: F64, flatness: F64 }
 
-table color_of(bucket: Bucket) -> Str {
+pub table color_of(bucket: Bucket) -> Literal {
   :red    => "214 78 66"
   :yellow => "232 184 62"
   :green  => "78 172 120"
@@ -54,30 +54,13 @@ pub fn nearness_of(lineup: Lineup, bucket: Bucket) -> Int {
   grid.rows - grid.row_of(cell_above(lineup.spot_of(bucket)))
 }
 
-fn nearer_than(lineup: Lineup, bucket: Bucket) -> List<Bucket> {
-  Bucket.all.filter(other => nearness_of(lineup, other) > nearness_of(lineup, bucket))
+// Its left and right edges, where it's this share of its mouth's width.
+pub fn Pail.sides(self, share: F64) -> (F64, F64) {
+  (@foot.x - share * @radius, @foot.x + share * @radius)
 }
 
-// How far across the stage the middle of a bucket is, leaving out what the others hide.
-pub fn middle_in_view(stage: Stage, lineup: Lineup, bucket: Bucket) -> F64 {
-  var (left, right) = pail_at(stage, bucket, lineup.spot_of(bucket)).sides()
-  for other in nearer_than(lineup, bucket) {
-    (its_left, its_right) = pail_at(stage, other, lineup.spot_of(other)).sides()
-    if lineup.spot_of(other) < lineup.spot_of(bucket) {
-      left = max(left, its_right)
-    } else {
-      right = min(right, its_left)
-    }
-  }
-
-  mix(left, right, 0.5)
-}
-
-// Its left and right edges, halfway up.
-fn Pail.sides(self) -> (F64, F64) {
-  radius = @radius * mix(taper, 1.0, 0.5)
-  (@foot.x - radius, @foot.x + radius)
-}
+// The far edge of its rim.
+pub fn Pail.top(self) -> F64 { @foot.y - @height - @radius * (@flatness + rim_width / 2.0) }
 
 // A bucket that's being tipped out is lifted this many pixels, and turned clockwise about its foot.
 pub data Pose { lift: F64, radians: F64 }
