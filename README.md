@@ -55,10 +55,11 @@ Checked at run time: that the page sends a volume from 0 to 1. So are the indexe
 **A step leaves a bucket with the least water, in whole milliliters, that rings the next note up or down.** The difference comes from the pool on the ground, or goes there. Up on a full bucket moves no water, and nor does Down on its lowest note. The rain goes on filling a tuned bucket.
 
 - If the ground has too little for the whole step, as it has when the page opens, Up moves no water. Tuning can't make water, since every drop is accounted for.
+- The page then says "Too little water on the ground", to a screen reader too, for three seconds or until the next step. It doesn't say so for a full bucket.
 - A key that's held down is one press, and makes one step.
 - A drag is a swipe if it has gone more up or down than sideways when it's first over six pixels from where it began. It makes one step that way when it's let go, wherever it has gone since, and none if it's interrupted. It neither moves nor tips the bucket.
-- Proved (shelter.stet): a step goes exactly one note that way, and no less water rings that note. It moves no water just when the scale ends there or the ground has too little. What the bucket gains, the ground loses, and the awning and All that fell are untouched.
-- Only tested: which note each amount rings, telling a swipe from a drag or a click, the keys, and that the level, the label and the figures follow.
+- Proved (shelter.stet): a step goes exactly one note that way, and no less water rings that note. It moves no water just when the scale ends there or the ground has too little. What the bucket gains, the ground loses, and the awning and All that fell are untouched. The ground is found to have too little just when Up leaves a bucket that isn't full as it was.
+- Only tested: which note each amount rings, telling a swipe from a drag or a click, the keys, and that the level, the label, the figures and the words about the ground follow.
 
 **Tuning one bucket never moves another, or changes its water.** That's proved once the page has picked the bucket.
 
@@ -116,4 +117,4 @@ In site/src:
 - picture/ paints the canvas.
 - state.stet joins those three, and the files beside it are the controls.
 
-The page uses Stet's look, icons and tooltips. It leaves out extra/data_table, since its figures are a few fixed labels with nothing to sort; extra/sortable, since a bucket is dragged to a place and not into an order; extra/gestures, since nothing pans or zooms, and a swipe goes by how it sets off and not by its speed; and widgets/shortcuts, since its keys belong to the focused control, and Space is held. The switches and the choice of length are the browser's own, as Stet's guide advises.
+The page uses Stet's look, icons and tooltips. It leaves out extra/data_table, since its figures are a few fixed labels with nothing to sort; extra/sortable, since a bucket is dragged to a place and not into an order; extra/gestures, since nothing pans or zooms, and a swipe goes by how it sets off and not by its speed; widgets/shortcuts, since its keys belong to the focused control, and Space is held; and widgets/toasts, since a toast lies over the controls, takes the pointer and stays while that's on it, which the words about the ground mustn't. The switches and the choice of length are the browser's own, as Stet's guide advises.

@@ -97,5 +97,8 @@ pub view Scene() {
     <div class="buckets">
       for bucket in Bucket.all { <BucketControl bucket={bucket} stage={@stage}/> }
     </div>
+    <div class="notice" role="status">
+      if state.is_ground_blamed { <p>"Too little water on the ground"</p> }
+    </div>
   </div>
 }

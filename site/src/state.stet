@@ -132,9 +132,19 @@ pub fn nudge_bucket(bucket: Bucket, is_rightward: Bool) {
 pub fn tune(bucket: Bucket, direction: Direction) {
   // The wait for a bucket to tip is brought up to date first, so that it begins or ends just now.
   advance_evening()
+  if @shelter.lacks_water_for(bucket, direction) { blame_ground() } else { blame_ground.stop() }
   @shelter.tune(bucket, direction)
   play(chime(@shelter, bucket))
   @figures = current_figures()
+}
+
+// Whether the last step failed for want of water, and only a moment ago.
+pub live is_ground_blamed = blame_ground.running
+
+action blame_ground() {
+  restart if running
+
+  await sleep(3s)
 }
 
 pub fn tip_out(bucket: Bucket) {

@@ -1,4 +1,4 @@
-import test_tabs { BoundingBox, BrowserTab, becomes_true, css, wait }
+import test_tabs { BoundingBox, BrowserTab, becomes_true, css, role, wait }
 import ./bucket_control { carry, is_wet_at }
 import ./evening_controls { labels, sloshes }
 import ./output { Output }
@@ -68,6 +68,7 @@ test "the arrow keys take a bucket up and down its scale, and each press rings i
   ] {
     expect notes_during(() => tab.press_in(green, "up")) == [hertz] and labels(tab)[2] == label
     expect numbers(tab, ".ledger") == [on_awning, held, pooled - held, fallen]
+    expect not tab.is_visible(too_little)
   }
 
   wait(200ms)
@@ -115,6 +116,55 @@ test "with too little on the ground, Up rings the note that the bucket stays on"
   tab.click("Listen")
   expect on_ground(tab) < 1_000
   expect notes_during(() => tab.press_in(red, "up")) == [131] and labels(tab)[0] == "C3 0.0 L"
+}
+
+const too_little = "Too little water on the ground"
+
+test "with too little on the ground, Up or a swipe up says so for three seconds, and no more" {
+  set_time_limit(120s)
+  tab = open()
+  controls = tab.bounding_boxes(css("button, input, select"))
+  figures = numbers(tab, ".ledger")
+  expect not tab.is_visible(too_little)
+  if each(true, false) {
+    tab.press_in(white, "up")
+  } else {
+    press_and_move(tab, white, [(0.0, -40.0)])
+    tab.pointer_up()
+  }
+
+  expect tab.texts(role(:status)) == [too_little] and labels(tab)[3] == "D4 0.0 L"
+  expect numbers(tab, ".ledger")[1..3] == figures[1..3] and Output.start.calls.is_empty()
+  expect tab.bounding_boxes(css("button, input, select")) == controls
+
+  // The step fails if the pointer finds the words, and not the broom.
+  words = tab.bounding_box(css(".notice p"))
+  tab.point_at("Broom", words.x + words.width / 2.0, words.y + words.height / 2.0)
+  wait(2s)
+  tab.press_in(red, "up")
+  wait(2.9s)
+  expect tab.is_visible(too_little)
+  wait(0.2s)
+  expect not tab.is_visible(too_little)
+
+  // It answers only the last step.
+  tab.press_in(red, "up")
+  tab.press_in(red, "down")
+  expect not tab.is_visible(too_little)
+}
+
+test "on a phone, the words about the ground cover no rope and no label" {
+  set_time_limit(120s)
+  tab = open()
+  for bucket in [white, red, yellow, green] { carry(tab, bucket, 0.0) }
+  tab.press_in(white, "up")
+  for (width, height) in [(390, 800), (844, 390)] {
+    tab.resize(width, height)
+    wait(200ms)
+    words = tab.bounding_box(css(".notice p"))
+    expect not tab.bounding_boxes(css(".scene :is(input, button, span)"))
+      .any(it => it.overlaps(words))
+  }
 }
 
 test "a bucket that's tuned up to Full tips three seconds later, unless it's tuned down" {

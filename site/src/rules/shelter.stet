@@ -195,6 +195,10 @@ pub fn Shelter.tune(edit self, bucket: Bucket, direction: Direction) {
     @water.held_by(bucket) == before
   }
 
+  // The ground is blamed just when Up leaves a bucket that isn't full as it was.
+  claim (old self).lacks_water_for(bucket, direction)
+    == (direction == :up and @water.held_by(bucket) == before and before < bucket.capacity)
+
   // Its water comes from the ground or goes there, and none is made, lost or taken off the awning.
   claim @water.on_ground + @water.held_by(bucket) == old @water.on_ground + before
   claim @water.fallen == old @water.fallen
@@ -207,6 +211,12 @@ pub fn Shelter.tune(edit self, bucket: Bucket, direction: Direction) {
   }
 
   @water.fill_to(bucket, bucket.tuned(@water.held_by(bucket), direction))
+}
+
+// Whether the ground has too little for a step that way.
+pub fn Shelter.lacks_water_for(self, bucket: Bucket, direction: Direction) -> Bool {
+  held = @water.held_by(bucket)
+  bucket.tuned(held, direction) - held > @water.on_ground
 }
 
 pub fn Shelter.note_of(self, bucket: Bucket) -> Note {

@@ -153,6 +153,13 @@ test "a step up takes all that it needs from the ground, or nothing" {
   expect short.step(:green, :up) == ("C4", 1_429, 0)
 }
 
+test "only a step up can lack water, and never on a full bucket" {
+  expect beside_a_pool(:white, 0, on_ground: 1_142).lacks_water_for(:white, :up)
+  expect not beside_a_pool(:white, 0, on_ground: 1_143).lacks_water_for(:white, :up)
+  expect not beside_a_pool(:white, 8_000, on_ground: 0).lacks_water_for(:white, :up)
+  expect not beside_a_pool(:white, each(0, 3_000), on_ground: 0).lacks_water_for(:white, :down)
+}
+
 test "the rain goes on filling a tuned bucket" {
   var shelter = beside_a_pool(:red, 0)
   shelter.tune(:red, :up)
