@@ -101,11 +101,24 @@ The proofs below cover one update at a time, from the clock's last reading to it
 - Proved: in each update, the time left falls by just as much as the clock has moved on.
 - Only tested: that waking brings no more rain than any slow frame, which is a quarter of a second of it.
 
+## Seeing it
+
+- **If the browser's graphics restart,** the whole picture comes back by itself, and the water and the controls carry on. test/graphics_restart.py tests that by ending Chromium's graphics process.
+- **In a high-contrast theme,** the picture and the ropes keep their own colors, and the meter and the bars take the theme's. test/high_contrast.py tests that in Chromium's emulated themes, light and dark.
+
+## Its limits
+
+- A nearer bucket may hide part of another.
+- Setting the device's clock forward counts as a sleep, even if that's to put it right.
+- A scroll that begins on a slider may move it.
+- Very faint rain may stall in a background tab.
+- The button still says Mute while the browser has suspended the sound. A poke brings the sound back.
+
 ## The code
 
     stet run --watch    # serves it at http://127.0.0.1:8080, and needs Node 22.15 or later
     stet test           # the page tests need Chromium
-    stet test --scripts # also listens to the built page, which needs Python 3.10 or later
+    stet test --scripts # also looks at the built page and listens to it, which needs Python 3.10 or later
     stet build && SITE=site/tmp/site slow/long_play.py # listens to a slow page for nine minutes
     stet prove
     stet release        # writes the site to site/dist, which needs https for its sound
@@ -114,7 +127,7 @@ In site/src:
 
 - rules/ is the simulation, and knows nothing of the page. Begin with shelter.stet. The physics only proposes where water should go, and water.stet moves it. evening.stet has what the page does by itself.
 - audio/ turns what happened into sounds, and sounds into samples.
-- picture/ paints the canvas.
+- picture/ paints the canvas, and places the buckets' labels.
 - state.stet joins those three, and the files beside it are the controls.
 
 The page uses Stet's look, icons and tooltips. It leaves out extra/data_table, since its figures are a few fixed labels with nothing to sort; extra/sortable, since a bucket is dragged to a place and not into an order; extra/gestures, since nothing pans or zooms, and a swipe goes by how it sets off and not by its speed; widgets/shortcuts, since its keys belong to the focused control, and Space is held; and widgets/toasts, since a toast lies over the controls, takes the pointer and stays while that's on it, which the words about the ground mustn't. The switches and the choice of length are the browser's own, as Stet's guide advises.

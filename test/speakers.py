@@ -1,8 +1,8 @@
 #!/usr/bin/env -S python3 -B
 """Listens to what the built page sends to the speakers.
 
-A page test's audio thread makes no samples, so this is the only test of output.stet and the level
-meter. It runs in real time, and so waits for each thing to happen, and not for a set while.
+A page test's audio thread makes no samples, so only scripts test output.stet and the level meter.
+This one runs in real time, and so waits for each thing to happen, and not for a set while.
 """
 import time
 
