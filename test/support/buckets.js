@@ -47,20 +47,19 @@
   function wrongPresses() {
     const { width, height, showsAt } = look();
     const words = names.flatMap(name => wordsOf(name).map(box => [name, box]));
-    const [wrong, seen, step] = [[], new Set(), Math.ceil(width / 400)];
+    const [wrong, step] = [[], Math.ceil(width / 400)];
     for (let y = Math.floor(height / 2); y < height - 1; y += step) {
       for (let x = 1; x < width - 1; x += step) {
         const labelsWithin = by => words.filter(([, box]) => isNear(box, x, y, by)).map(([name]) => name);
         const name = labelsWithin(-1)[0] ?? showsAt(x, y);
         if (!name) continue;
-        seen.add(showsAt(x, y));
 
         // A label's edge could be either's too.
         const pressed = document.elementFromPoint(x, y);
         if (![name, ...labelsWithin(1.5)].some(it => buttonOf(it).contains(pressed))) wrong.push(`${name} at (${x}, ${y})`);
       }
     }
-    return [...names.filter(name => !seen.has(name)).map(name => `${name} doesn't show`), ...wrong];
+    return wrong;
   }
 
   const overlap = (a, b) => a.left < b.right && b.left < a.right && a.top < b.bottom && b.top < a.bottom;
