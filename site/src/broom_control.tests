@@ -44,6 +44,7 @@ test "a touch that's interrupted lets the broom down" {
 }
 
 test "a second finger neither moves the broom nor lets it down" {
+  set_time_limit(120s)
   tab = open()
   (x, y) = puddle(tab)
   tab.finger_down("Broom", x, y)

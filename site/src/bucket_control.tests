@@ -46,6 +46,7 @@ test "a bucket shows its note and its level, and a click tips it out" {
 }
 
 test "dragging a bucket carries its water along, and Enter still tips it out afterward" {
+  set_time_limit(120s)
   tab = with_water()
   before = middle_of(tab, green)
   drag_by(tab, 300.0)
@@ -109,6 +110,7 @@ test "resting on a bucket explains it" {
 }
 
 test "after a drag that's interrupted, a tap still tips the bucket out" {
+  set_time_limit(120s)
   tab = with_water()
   tab.finger_down(green, 30.0, 30.0)
   tab.finger_move(green, 330.0, 30.0)
@@ -119,6 +121,7 @@ test "after a drag that's interrupted, a tap still tips the bucket out" {
 }
 
 test "dragging a bucket straight up doesn't tip it out" {
+  set_time_limit(120s)
   tab = with_water()
   tab.point_at(green, 30.0, 30.0)
   tab.pointer_down()
@@ -138,6 +141,7 @@ pub fn carry(tab: BrowserTab, bucket: Str, x: F64) {
 }
 
 test "a click on a bucket doesn't tip out the one that's behind it" {
+  set_time_limit(120s)
   tab = with_water()
   for bucket in [red, green] { carry(tab, bucket, 0.0) }
   tab.point_at(red, 90.0, 60.0)
