@@ -55,7 +55,7 @@
         if (!name) continue;
 
         // A label's edge could be either's too.
-        const pressed = document.elementFromPoint(x, y);
+        const pressed = document.elementFromPoint(x + 0.5, y + 0.5);
         if (![name, ...labelsWithin(1.5)].some(it => buttonOf(it).contains(pressed))) wrong.push(`${name} at (${x}, ${y})`);
       }
     }
