@@ -94,6 +94,9 @@ pub fn paint(
     if part == :inside { paint_ground(pen, pail, tipping) }
     pen.save()
     for other in far_to_near[i + 1..] {
+      // Clipping is slow, and two that stand side by side overlap only in a tip.
+      is_beside = nearness_of(shelter.lineup, other) == nearness_of(shelter.lineup, bucket)
+      if is_beside and tipping == 0.0 and traces.tipping(other) == 0.0 { continue }
       keep_out_of_mouth(pen, stage, pail_of(stage, shelter, other), traces.tipping(other))
     }
 
