@@ -109,6 +109,25 @@ test "each slider keeps its own value, and names it" {
   expect tab.texts(css(".slider span")) == ["Downpour", "Gusty", "30%"]
 }
 
+test "the words for the rain and the wind change at their own strengths" {
+  tab = open()
+  for (slider, strengths, word) in [
+    ("Rain", (0, 0), "Stopped"),
+    ("Rain", (1, 24), "Drizzle"),
+    ("Rain", (25, 54), "Shower"),
+    ("Rain", (55, 84), "Pouring"),
+    ("Rain", (85, 100), "Downpour"),
+    ("Wind", (0, 0), "Still"),
+    ("Wind", (1, 49), "Breezy"),
+    ("Wind", (50, 100), "Gusty"),
+  ] {
+    for strength in [strengths.0, strengths.1] {
+      tab.type(slider, "{strength}")
+      expect tab.texts(css(".slider:has([aria-label={slider}]) span")) == [word]
+    }
+  }
+}
+
 test "random use doesn't break the page" {
   set_time_limit(300s)
   open().run_random_steps(25)

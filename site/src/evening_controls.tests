@@ -32,6 +32,16 @@ test "the word, the drops and the hiss follow a passing shower, and the handle s
   expect rain_word(tab) == "Pouring" and not tab.is_checked("Passing showers")
 }
 
+test "35 seconds into passing showers, a downpour has eased to Pouring" {
+  set_time_limit(120s)
+  tab = open()
+  tab.type("Rain", "100")
+  tab.click("Passing showers")
+  expect rain_word(tab) == "Downpour"
+  wait(35s)
+  expect rain_word(tab) == "Pouring"
+}
+
 test "showers pass in a background tab that has no sound" {
   tab = open()
   tab.type("Rain", "25")

@@ -40,6 +40,15 @@ test "left alone for ten minutes, the rain is steady and a full bucket stays ful
   }
 }
 
+test "35 seconds into passing showers, a setting of 100 has eased to between 55 and 84" (
+  seed: Int,
+) {
+  var evening = Evening(100, dusk, seed), water = Water()
+  evening.showers.switch(true)
+  _ = evening.run(35s, edit water)
+  expect 55 <= evening.rain() <= 84
+}
+
 test "full buckets tip three seconds after the switch is on, and one that's a milliliter short never does" {
   var evening = Evening(0, dusk, 1), water = holding([15_999, 12_000, 10_000, 500])
   _ = evening.run(1m, edit water)

@@ -106,6 +106,17 @@ test "a drip takes half a second to reach what's below it" {
   expect (shelter.water.held_by(:red), shelter.water.on_ground) == (500, 70)
 }
 
+test "a drip's half second begins when it leaves the hem, however long the awning has stood" {
+  var shelter = calm()
+  _ = shelter.run(10)
+  shelter.water.rain_on(cell_at(10, 28), 500)
+  shelter.shed_drips()
+  for _ in 0..29 { _ = shelter.tick() }
+  expect shelter.water.tally().on_awning == 500
+  _ = shelter.tick()
+  expect shelter.water.tally().on_awning == 0 and shelter.water.held_by(:red) == 500
+}
+
 fn beside_a_pool(bucket: Bucket, amount: Milliliters, on_ground: Milliliters = 50_000) -> Shelter {
   var shelter = with_water_in(bucket, amount)
   shelter.pour(on_ground, none)
