@@ -1,17 +1,13 @@
+import ./pouring { pour }
+
 const dusk = Moment.from_seconds(1_800_000_000)
 
 // The milliliters in the red, yellow, green and white buckets.
 fn holding(amounts: [Int]) -> Water {
   var water = Water()
-  for i, bucket in Bucket.all { pour(edit water, bucket, amounts[i]) }
+  for i, bucket in Bucket.all { pour(edit water, amounts[i], bucket) }
 
   water
-}
-
-fn pour(edit water: Water, bucket: Bucket, amount: Int) {
-  water.rain_on(0, amount)
-  water.drip_from(0, 0)
-  water.land_drip(bucket)
 }
 
 // Returns the buckets that tipped themselves.
@@ -74,7 +70,7 @@ test "emptying a bucket, or turning the switch off, cancels the wait" {
   if each(true, false) {
     water.tip_out(:green)
     _ = evening.run(0.1s, edit water)
-    pour(edit water, :green, 10_000)
+    pour(edit water, 10_000, :green)
   } else {
     for is_on in [false, true] { evening.tipper.switch(is_on) }
   }
@@ -85,7 +81,7 @@ test "emptying a bucket, or turning the switch off, cancels the wait" {
 test "a bucket that's refilled at once waits its three seconds again" {
   var evening = tipping(), water = Water()
   for _ in 0..3 {
-    pour(edit water, :white, 8_000)
+    pour(edit water, 8_000, :white)
     expect evening.run(2.9s, edit water).is_empty() and evening.run(0.1s, edit water) == [:white]
   }
 }
@@ -125,7 +121,7 @@ fn half_faded() -> (Evening, Water) {
     evening.countdown = Countdown(:quarter_hour)
     if evening.run_until_left(5m, edit water) != 60 { continue }
     _ = evening.run_until_left(4m, edit water)
-    pour(edit water, :green, 10_000)
+    pour(edit water, 10_000, :green)
     expect evening.run_until_left(150s, edit water) == 30
     return (evening, water)
   }

@@ -1,4 +1,5 @@
 import ./grid { cell_at }
+import ./pouring { pour }
 import ./ropes { Corner, Percent }
 import ./tone { Timbre }
 
@@ -17,18 +18,12 @@ fn calm() -> Shelter {
   Shelter { ..Shelter(1), weather: Weather { rain: 0, wind: 0 } }
 }
 
-// A dry awning, and this much in one bucket.
+// A dry awning, and this much in one bucket. score.tests uses it too, but it has to be here, since
+// only a Shelter's own module can reach its water.
 pub fn with_water_in(bucket: Bucket, amount: Milliliters) -> Shelter {
   var shelter = calm()
-  shelter.pour(amount, bucket)
+  pour(edit shelter.water, amount, bucket)
   shelter
-}
-
-// With no bucket, it goes on the ground.
-fn Shelter.pour(edit self, amount: Milliliters, below: Bucket?) {
-  @water.rain_on(0, amount)
-  @water.drip_from(0, 0)
-  @water.land_drip(below)
 }
 
 const pocket = cell_at(24, 9)
@@ -119,7 +114,7 @@ test "a drip's half second begins when it leaves the hem, however long the awnin
 
 fn beside_a_pool(bucket: Bucket, amount: Milliliters, on_ground: Milliliters = 50_000) -> Shelter {
   var shelter = with_water_in(bucket, amount)
-  shelter.pour(on_ground, none)
+  pour(edit shelter.water, on_ground, none)
   shelter
 }
 
@@ -138,7 +133,7 @@ test "seven steps up fill an empty bucket from the ground, and an eighth moves n
 
 test "a step down pours the extra on the ground, and leaves the other buckets alone" {
   var shelter = beside_a_pool(:yellow, 12_000)
-  for bucket in [Bucket.red, Bucket.green, Bucket.white] { shelter.pour(700, bucket) }
+  for bucket in [Bucket.red, Bucket.green, Bucket.white] { pour(edit shelter.water, 700, bucket) }
   expect shelter.step(:yellow, :down) == ("G4", 10_286, 51_714)
   expect shelter.step(:yellow, :down) == ("E4", 8_572, 53_428)
   expect Bucket.all.map(it => shelter.water.held_by(it)) == [700, 8_572, 700, 700]
@@ -160,7 +155,7 @@ test "a step down from the lowest note moves no water" {
 test "a step up takes all that it needs from the ground, or nothing" {
   var short = beside_a_pool(:green, 400, on_ground: 1_028)
   expect short.step(:green, :up) == ("A3", 400, 1_028)
-  short.pour(1, none)
+  pour(edit short.water, 1, none)
   expect short.step(:green, :up) == ("C4", 1_429, 0)
 }
 

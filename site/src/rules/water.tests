@@ -1,10 +1,4 @@
-fn poured(amount: Milliliters, below: Bucket?) -> Water {
-  var water = Water()
-  water.rain_on(0, amount)
-  water.drip_from(0, 0)
-  water.land_drip(below)
-  water
-}
+import ./pouring { pour }
 
 test "a cell can't give more than it has" {
   var water = Water()
@@ -23,12 +17,14 @@ test "a drip is the awning's until it lands" {
 }
 
 test "a full bucket runs over onto the ground" {
-  tally = poured(8_250, :white).tally()
-  expect tally == Tally { fallen: 8_250, on_awning: 0, in_buckets: 8_000, on_ground: 250 }
+  var water = Water()
+  pour(edit water, 8_250, :white)
+  expect water.tally() == Tally { fallen: 8_250, on_awning: 0, in_buckets: 8_000, on_ground: 250 }
 }
 
 test "tipping a bucket out twice spills its water once" {
-  var water = poured(700, :red)
+  var water = Water()
+  pour(edit water, 700, :red)
   water.tip_out(:green)
   expect water.held_by(:red) == 700
   water.tip_out(:red)
