@@ -1,6 +1,7 @@
 import test_tabs { BrowserTab, becomes_true, css, open_tab, wait }
 import ./output { Output }
-import ./testing { SilentOutput, numbers, open }
+import ./testing { numbers, open }
+import ./testing/hearing { SilentOutput }
 
 with test_tabs, Output = SilentOutput {}
 

@@ -1,7 +1,8 @@
 import test_tabs { BrowserTab, css, wait }
 import ./output { Output }
 import ./rules/shelter { Shelter }
-import ./testing { SilentOutput, open }
+import ./testing { open }
+import ./testing/hearing { SilentOutput }
 
 with test_tabs, Output = SilentOutput {}
 

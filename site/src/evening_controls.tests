@@ -3,17 +3,12 @@ import ./audio/listening { peak_of, rate, record }
 import ./audio/synth { Synth }
 import ./bucket_control { with_all_full }
 import ./output { Output }
-import ./testing { SilentOutput, numbers, open }
+import ./testing { numbers, open }
+import ./testing/hearing { SilentOutput, heard_rain, is_glug, sloshes }
 
 with test_tabs, Output = SilentOutput {}
 
 pub fn rain_word(tab: BrowserTab) -> Text { tab.texts(css(".slider span"))[0] }
-
-// The strength of the rain that's heard, worked back from its hiss in still air.
-pub fn heard_rain() -> Int {
-  hiss = Output.play.calls[Output.play.calls.size - 1].args.cue.hiss
-  (((hiss / 0.0022).powi(2) - 4.0) / 0.04).sqrt().round().to_int_clamped(0, 100)
-}
 
 test "the word, the drops and the hiss follow a passing shower, and the handle stays put" {
   set_time_limit(480s)
@@ -55,12 +50,6 @@ test "showers pass in a background tab that has no sound" {
 const yellow = "Tip out the yellow bucket"
 
 pub fn labels(tab: BrowserTab) -> List<Text> { tab.texts(css(".buckets span")) }
-
-// Only the first glug of a slosh has this splash.
-pub fn sloshes() -> Int {
-  sounds = Output.play.calls.flat_map(call => call.args.cue.sounds)
-  sounds.count(sound => sound.splash.seconds == 0.14 and sound.splash.hertz == 1100.0)
-}
 
 // The rain has stopped, nothing is dripping, and only the yellow and green buckets are full.
 fn with_two_full() -> BrowserTab {
@@ -171,7 +160,7 @@ fn loudest_sample() -> F64 {
     var synth = Synth(rate)
     for call in Output.play.calls {
       _ = synth.play(call.args.cue)
-      if call.args.cue.sounds.any(sound => sound.splash.seconds == 0.14) { continue }
+      if call.args.cue.sounds.any(is_glug) { continue }
       peak = max(peak, peak_of(record(edit synth, 800, ear)))
     }
   }

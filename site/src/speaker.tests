@@ -1,17 +1,10 @@
 import test_tabs { css, wait }
-import ./testing { SilentOutput, open }
+import ./testing { open }
+import ./testing/hearing { SilentOutput, cues_during, is_raindrop, sounds_during }
 
 with test_tabs, Output = SilentOutput {}
 
-fn cues_during(steps: fn()) -> List<Cue> {
-  before = Output.play.calls.size
-  steps()
-  Output.play.calls[before..].map(call => call.args.cue)
-}
-
-fn sounds_in(time: Duration) -> List<Sound> {
-  cues_during(() => wait(time)).flat_map(cue => cue.sounds)
-}
+fn sounds_in(time: Duration) -> List<Sound> { sounds_during(() => wait(time)) }
 
 test "the page is silent until Listen is pressed, and again after Mute" {
   tab = open()
@@ -63,8 +56,8 @@ test "the rain can still be heard from a hidden tab, at the same pace" {
   tab.click("Listen")
   if each(true, false) { tab.hide() }
 
-  // A shower has 68 drops a second, and their splashes all last 7 ms.
-  expect 170 < sounds_in(3s).count(sound => sound.splash.seconds == 0.007) < 240
+  // A shower has 68 drops a second.
+  expect 170 < sounds_in(3s).count(is_raindrop) < 240
 }
 
 test "coming back to the tab doesn't replay time that it played while hidden" {
@@ -74,13 +67,13 @@ test "coming back to the tab doesn't replay time that it played while hidden" {
   tab.hide()
   wait(1s)
   tab.set_frame_rate(60)
-  cues = cues_during(() => {
+  sounds = sounds_during(() => {
     tab.show()
     wait(250ms)
   })
 
   // A downpour has 404 drops a second.
-  expect 50 < raindrops_among(cues.flat_map(cue => cue.sounds)).size < 150
+  expect 50 < sounds.count(is_raindrop) < 150
 }
 
 test "the rain keeps its pace at any frame rate, however the tab is hidden and shown" {
@@ -90,7 +83,7 @@ test "the rain keeps its pace at any frame rate, however the tab is hidden and s
   for (slider, value) in [("Rain", "100"), ("Wind", "0")] { tab.type(slider, value) }
   tab.click("Listen")
   (hidden, shown) = each((400ms, 200ms), (30ms, 570ms))
-  cues = cues_during(() => {
+  sounds = sounds_during(() => {
     for _ in 0..5 {
       tab.hide()
       wait(hidden)
@@ -100,12 +93,7 @@ test "the rain keeps its pace at any frame rate, however the tab is hidden and s
   })
 
   // Three seconds have 1,212 drops, give or take a frame's.
-  expect 1_080 < raindrops_among(cues.flat_map(cue => cue.sounds)).size < 1_340
-}
-
-// Only a raindrop's splash lasts 7 ms.
-fn raindrops_among(sounds: [Sound]) -> List<Sound> {
-  sounds.filter(sound => sound.splash.seconds == 0.007)
+  expect 1_080 < sounds.count(is_raindrop) < 1_340
 }
 
 test "each drop that the page counts is sent to the synthesizer once, with its own timbre" {
@@ -113,14 +101,14 @@ test "each drop that the page counts is sent to the synthesizer once, with its o
   tab.type("Rain", "0")
   tab.click("Listen")
   wait(4s)
-  cues = cues_during(() => {
+  sounds = sounds_during(() => {
     tab.type("Rain", "100")
     wait(1s)
     tab.type("Rain", "0")
     wait(1s)
   })
 
-  drops = raindrops_among(cues.flat_map(cue => cue.sounds))
+  drops = sounds.filter(is_raindrop)
   bright = drops.count(drop => drop.splash.hertz > 2000.0)
   soft = drops.count(drop => drop.glide > 1.0)
   counts = [bright, drops.size - bright - soft, soft]
@@ -132,7 +120,7 @@ test "the drops of a slow frame are spread over its fifth of a second" {
   tab = open()
   tab.type("Rain", "100")
   tab.click("Listen")
-  delays = raindrops_among(sounds_in(1s)).map(drop => drop.delay_seconds)
+  delays = sounds_in(1s).filter(is_raindrop).map(drop => drop.delay_seconds)
   expect delays.all(delay => 0.0 <= delay < 0.22)
   expect delays.size / 3 < delays.count(delay => delay > 0.1) < 2 * delays.size / 3
 }

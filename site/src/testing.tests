@@ -1,15 +1,5 @@
 // What the page tests share.
-import test_tabs { BrowserTab, css, open_tab, wait }
-import ./audio/synth { Cue }
-import ./output { Output }
-
-pub data SilentOutput {}
-
-pub SilentOutput is Output {
-  fn start(self) {}
-  fn stop(self) {}
-  fn play(self, _cue: Cue) {}
-}
+import test_tabs { BrowserTab, css, open_tab }
 
 // With few frames the tests are quicker, and the water moves just the same.
 pub fn open() -> BrowserTab {

@@ -1,9 +1,10 @@
 import test_tabs { BoundingBox, BrowserTab, becomes_true, css, role, wait }
 import ./bucket_control { carry, is_wet_at }
-import ./evening_controls { labels, sloshes }
+import ./evening_controls { labels }
 import ./output { Output }
 import ./rules/ropes { Corner }
-import ./testing { SilentOutput, numbers, open }
+import ./testing { numbers, open }
+import ./testing/hearing { SilentOutput, notes_during, sloshes }
 
 with test_tabs, Output = SilentOutput {}
 
@@ -40,15 +41,6 @@ fn after_a_storm() -> BrowserTab {
 
 fn press_times(tab: BrowserTab, bucket: Str, key: Str, times: Int) {
   for _ in 0..times { tab.press_in(bucket, key) }
-}
-
-// The pitches that the buckets have rung, to the nearest hertz. Only a note lasts 0.38 seconds.
-fn notes_during(steps: fn()) -> List<Int> {
-  before = Output.play.calls.size
-  steps()
-  sounds = Output.play.calls[before..].flat_map(call => call.args.cue.sounds)
-  notes = sounds.filter(sound => sound.ring.seconds == 0.38)
-  notes.map(note => note.ring.hertz.round().to_int_clamped(0, 20_000))
 }
 
 test "the arrow keys take a bucket up and down its scale, and each press rings it once" {

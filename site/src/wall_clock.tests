@@ -1,7 +1,8 @@
 import test_tabs { css, wait }
-import ./evening_controls { heard_rain, is_all_off, rain_word, time_left }
+import ./evening_controls { is_all_off, rain_word, time_left }
 import ./output { Output }
-import ./testing { SilentOutput, numbers, open }
+import ./testing { numbers, open }
+import ./testing/hearing { SilentOutput, heard_rain, is_raindrop }
 
 with test_tabs, Output = SilentOutput {}, WallClock = StoppedClock {}
 
@@ -73,9 +74,9 @@ test "the countdown goes on while the device sleeps, and no rain is made up" {
   wait(3s)
   expect numbers(tab, ".ledger")[3] == on_waking
 
-  // The awning is still heard to drip. Only a raindrop's splash lasts 7 ms.
+  // The awning is still heard to drip.
   sounds = Output.play.calls[cues..].flat_map(call => call.args.cue.sounds)
-  expect sounds.size > 10 and sounds.all(sound => sound.splash.seconds != 0.007)
+  expect sounds.size > 10 and not sounds.any(is_raindrop)
 }
 
 test "the rain ends in a background tab that has no sound" {
