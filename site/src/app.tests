@@ -1,7 +1,8 @@
 import test_tabs { BrowserTab, becomes_true, css, open_tab, wait }
 import ./output { Output }
-import ./testing { numbers, open }
+import ./testing { open }
 import ./testing/hearing { SilentOutput }
+import ./testing/reading { ledger }
 
 with test_tabs, Output = SilentOutput {}
 
@@ -31,7 +32,7 @@ test "a pool spreads as the ground gets wetter" {
   expect pool_width(tab) <= 1
   tab.type("Rain", "100")
   for (liters, least, most) in [(10, 3, 5), (58, 8, 10)] {
-    expect becomes_true(1m, () => numbers(tab, ".ledger")[2] >= 1_000 * liters)
+    expect becomes_true(1m, () => ledger(tab).on_ground >= 1_000 * liters)
     expect least <= pool_width(tab) <= most
   }
 }

@@ -1,11 +1,10 @@
 import test_tabs { BrowserTab, TestColor, becomes_true, css, wait }
 import ./testing { open }
+import ./testing/reading { label_of }
 
 with test_tabs
 
 const green = "Tip out the green bucket"
-
-fn label(tab: BrowserTab) -> Text { tab.texts(css("#bucket-green"))[0] }
 
 fn middle_of(tab: BrowserTab, bucket: Str) -> F64 {
   box = tab.bounding_box(bucket)
@@ -36,13 +35,13 @@ fn drag_by(tab: BrowserTab, pixels: F64) {
 
 test "a bucket shows its note and its level, and a click tips it out" {
   tab = with_water()
-  words = label(tab).split(' ').list().map(word => "{word}")
+  words = label_of(tab, :green).split(' ').list().map(word => "{word}")
   liters = words[1].to_float() else panic("the bucket's label has no amount")
   expect 2.0 < liters < 9.0
   expect words[0] == ["A3", "C4", "D4", "E4", "G4", "A4", "C5"][(0.7 * liters).to_int_clamped(0, 6)]
   expect is_wet_at(tab, liters / 10.0 - 0.15) and not is_wet_at(tab, liters / 10.0 + 0.05)
   tab.click(green)
-  expect label(tab) == "A3 0.0 L"
+  expect label_of(tab, :green) == "A3 0.0 L"
 }
 
 test "dragging a bucket carries its water along, and Enter still tips it out afterward" {
@@ -51,9 +50,9 @@ test "dragging a bucket carries its water along, and Enter still tips it out aft
   before = middle_of(tab, green)
   drag_by(tab, 300.0)
   expect middle_of(tab, green).is_near(before + 300.0, 12.0)
-  expect not label(tab).starts_with("A3")
+  expect not label_of(tab, :green).starts_with("A3")
   tab.press_in(green, "enter")
-  expect label(tab) == "A3 0.0 L"
+  expect label_of(tab, :green) == "A3 0.0 L"
 }
 
 test "a press tips a bucket out only if it stays put, whichever way it goes and comes back" {
@@ -62,12 +61,12 @@ test "a press tips a bucket out only if it stays put, whichever way it goes and 
   for degrees in 0..360 by 45 {
     for pixels in [8.0, 25.0] {
       press_and_stray(tab, degrees, pixels)
-      expect not label(tab).starts_with("A3")
+      expect not label_of(tab, :green).starts_with("A3")
     }
   }
 
   press_and_stray(tab, 45, 4.0)
-  expect label(tab) == "A3 0.0 L"
+  expect label_of(tab, :green) == "A3 0.0 L"
 }
 
 fn press_and_stray(tab: BrowserTab, degrees: Int, pixels: F64) {
@@ -115,9 +114,9 @@ test "after a drag that's interrupted, a tap still tips the bucket out" {
   tab.finger_down(green, 30.0, 30.0)
   tab.finger_move(green, 330.0, 30.0)
   tab.cancel_touch()
-  expect not label(tab).starts_with("A3")
+  expect not label_of(tab, :green).starts_with("A3")
   tab.tap(green)
-  expect label(tab) == "A3 0.0 L"
+  expect label_of(tab, :green) == "A3 0.0 L"
 }
 
 test "dragging a bucket straight up doesn't tip it out" {
@@ -127,7 +126,7 @@ test "dragging a bucket straight up doesn't tip it out" {
   tab.pointer_down()
   tab.point_at(green, 32.0, -90.0)
   tab.pointer_up()
-  expect not label(tab).starts_with("A3")
+  expect not label_of(tab, :green).starts_with("A3")
 }
 
 const red = "Tip out the red bucket"
@@ -147,7 +146,7 @@ test "a click on a bucket doesn't tip out the one that's behind it" {
   tab.point_at(red, 90.0, 60.0)
   tab.pointer_down()
   tab.pointer_up()
-  expect tab.texts(css("#bucket-red")) == ["C3 0.0 L"] and not label(tab).starts_with("A3")
+  expect label_of(tab, :red) == "C3 0.0 L" and not label_of(tab, :green).starts_with("A3")
 }
 
 // Which of the red and the green bucket is painted at a point, if they're empty.

@@ -1,14 +1,14 @@
-import test_tabs { BrowserTab, becomes_true, css, role, wait }
+import test_tabs { BrowserTab, becomes_true, wait }
 import ./audio/listening { peak_of, rate, record }
 import ./audio/synth { Synth }
 import ./bucket_control { with_all_full }
 import ./output { Output }
-import ./testing { numbers, open }
+import ./rules/water { Tally }
+import ./testing { open }
 import ./testing/hearing { SilentOutput, heard_rain, is_glug, sloshes }
+import ./testing/reading { drop_counts, is_all_off, label_of, labels, ledger, rain_word, time_left }
 
 with test_tabs, Output = SilentOutput {}
-
-pub fn rain_word(tab: BrowserTab) -> Text { tab.texts(css(".slider span"))[0] }
 
 test "the word, the drops and the hiss follow a passing shower, and the handle stays put" {
   set_time_limit(480s)
@@ -22,7 +22,7 @@ test "the word, the drops and the hiss follow a passing shower, and the handle s
   expect becomes_true(10s, () => not Output.play.calls.is_empty() and heard_rain() == 20)
   tab.set_frame_rate(5)
   wait(5s)
-  expect 35 < numbers(tab, ".drumming").sum() < 85 and tab.value("Rain") == "80"
+  expect 35 < drop_counts(tab).sum() < 85 and tab.value("Rain") == "80"
   tab.press_in("Passing showers", "space")
   expect rain_word(tab) == "Pouring" and not tab.is_checked("Passing showers")
 }
@@ -49,7 +49,9 @@ test "showers pass in a background tab that has no sound" {
 
 const yellow = "Tip out the yellow bucket"
 
-pub fn labels(tab: BrowserTab) -> List<Text> { tab.texts(css(".buckets span")) }
+fn yellow_and_green(tab: BrowserTab) -> List<Text> {
+  [label_of(tab, :yellow), label_of(tab, :green)]
+}
 
 // The rain has stopped, nothing is dripping, and only the yellow and green buckets are full.
 fn with_two_full() -> BrowserTab {
@@ -58,7 +60,7 @@ fn with_two_full() -> BrowserTab {
   // A small picture is quicker to paint.
   tab.resize(280, 200)
   for (slider, value) in [("Rain", "100"), ("Wind", "0")] { tab.type(slider, value) }
-  expect becomes_true(1m, () => labels(tab)[1..3] == ["A4 Full", "D5 Full"])
+  expect becomes_true(1m, () => yellow_and_green(tab) == ["A4 Full", "D5 Full"])
   tab.type("Rain", "0")
 
   // The last drips are ten seconds apart.
@@ -71,7 +73,7 @@ test "full buckets tip after three seconds, and slosh only if the sound is on" {
   set_time_limit(480s)
   (is_heard, is_hidden) = each((true, false), (false, true))
   tab = with_two_full()
-  (before, shown) = (numbers(tab, ".ledger"), labels(tab))
+  (before, shown) = (ledger(tab), labels(tab))
   tab.set_frame_rate(20)
   if is_heard { tab.click("Listen") }
   tab.click("Buckets tip when full")
@@ -80,14 +82,19 @@ test "full buckets tip after three seconds, and slosh only if the sound is on" {
   expect labels(tab) == shown
   wait(0.2s)
   expect labels(tab) == [shown[0], "E3 0.0 L", "A3 0.0 L", shown[3]]
-  expect numbers(tab, ".ledger") == [before[0], before[1] - 22_000, before[2] + 22_000, before[3]]
+  expect ledger(tab) == Tally {
+    ..before,
+    in_buckets: before.in_buckets - 22_000,
+    on_ground: before.on_ground + 22_000,
+  }
+
   expect (sloshes(), Output.start.calls.size) == if is_heard { (2, 1) } else { (0, 0) }
 }
 
 test "a click cancels a bucket's wait, and a drag puts it off until it's let go" {
   set_time_limit(480s)
   tab = with_two_full()
-  on_ground = numbers(tab, ".ledger")[2]
+  on_ground = ledger(tab).on_ground
   tab.click("Listen")
   tab.click("Buckets tip when full")
   wait(1s)
@@ -97,11 +104,11 @@ test "a click cancels a bucket's wait, and a drag puts it off until it's let go"
   tab.pointer_down()
   tab.point_at(yellow, 70.0, 30.0)
   wait(4s)
-  expect labels(tab)[1] == "A4 Full"
-  expect numbers(tab, ".ledger")[2] == on_ground + 10_000 and sloshes() == 1
+  expect label_of(tab, :yellow) == "A4 Full"
+  expect ledger(tab).on_ground == on_ground + 10_000 and sloshes() == 1
   tab.pointer_up()
   wait(200ms)
-  expect numbers(tab, ".ledger")[2] == on_ground + 22_000 and sloshes() == 2
+  expect ledger(tab).on_ground == on_ground + 22_000 and sloshes() == 2
 }
 
 test "Space and each finger hold a bucket, until they let go or the window is left" {
@@ -116,7 +123,7 @@ test "Space and each finger hold a bucket, until they let go or the window is le
   tab.focus("Tip out the green bucket")
   tab.key_down("space")
   wait(4s)
-  expect labels(tab)[1..3] == ["A4 Full", "D5 Full"]
+  expect yellow_and_green(tab) == ["A4 Full", "D5 Full"]
   if each(true, false) {
     tab.hide()
   } else {
@@ -125,7 +132,7 @@ test "Space and each finger hold a bucket, until they let go or the window is le
   }
 
   wait(200ms)
-  expect labels(tab)[1..3] == ["E3 0.0 L", "A3 0.0 L"]
+  expect yellow_and_green(tab) == ["E3 0.0 L", "A3 0.0 L"]
 }
 
 test "four buckets tip together in a downpour, at a safe level, or in silence after Mute" {
@@ -138,14 +145,15 @@ test "four buckets tip together in a downpour, at a safe level, or in silence af
   tab.click("Buckets tip when full")
   tab.set_frame_rate(60)
   wait(2.9s)
-  before = numbers(tab, ".ledger")
-  expect before[1] == 46_000
+  before = ledger(tab)
+  expect before.in_buckets == 46_000
   wait(0.12s)
-  after = numbers(tab, ".ledger")
+  after = ledger(tab)
 
   // The awning goes on pouring, too.
-  poured = (after[3] - after[0]) - (before[3] - before[0])
-  expect after[1] < 300 and after[2] - before[2] == 46_000 + poured - after[1]
+  poured = (after.fallen - after.on_awning) - (before.fallen - before.on_awning)
+  expect after.in_buckets < 300
+    and after.on_ground - before.on_ground == 46_000 + poured - after.in_buckets
   expect if is_muted {
     Output.play.calls.is_empty()
   } else {
@@ -166,15 +174,6 @@ fn loudest_sample() -> F64 {
   }
 
   peak
-}
-
-pub fn time_left(tab: BrowserTab) -> List<Text> { tab.texts(role(:timer)) }
-
-pub fn is_all_off(tab: BrowserTab) -> Bool {
-  not tab.is_checked("Passing showers")
-    and not tab.is_checked("Buckets tip when full")
-    and tab.value("Rain ends in") == "endless"
-    and time_left(tab).is_empty()
 }
 
 test "each length starts afresh, Never cancels, and none starts the sound" {

@@ -1,5 +1,6 @@
 import test_tabs { BrowserTab, css, wait }
-import ./testing { numbers, open }
+import ./testing { open }
+import ./testing/reading { drop_counts, ledger }
 
 with test_tabs
 
@@ -9,20 +10,21 @@ test "the ledger adds up through a downpour" {
   tab.type("Rain", "100")
   for _ in 0..12 {
     wait(1s)
-    shown = numbers(tab, ".ledger")
-    expect shown[..3].sum() == shown[3]
+    shown = ledger(tab)
+    expect shown.on_awning + shown.in_buckets + shown.on_ground == shown.fallen
   }
 
-  expect numbers(tab, ".ledger").all(amount => amount > 500)
+  last = ledger(tab)
+  expect last.on_awning > 500 and last.in_buckets > 500 and last.on_ground > 500
   for color in ["red", "yellow", "green", "white"] { tab.click("Tip out the {color} bucket") }
   expect tab.texts(css(".ledger div"))[1] == "In the buckets 0.000 L"
 }
 
 fn wait_for_drips_to_stop(tab: BrowserTab) {
   loop {
-    before = numbers(tab, ".ledger")
+    before = ledger(tab)
     wait(2s)
-    if numbers(tab, ".ledger") == before { return }
+    if ledger(tab) == before { return }
   }
 }
 
@@ -32,15 +34,16 @@ test "tipping out a bucket moves just its water to the ground" {
   for weather in ["Rain", "Wind"] { tab.type(weather, "0") }
   for rope in ["Back left rope", "Back right rope"] { tab.type(rope, "100") }
   wait(1s)
-  fallen = numbers(tab, ".ledger")[3]
+  fallen = ledger(tab).fallen
   wait_for_drips_to_stop(tab)
-  before = numbers(tab, ".ledger")
+  before = ledger(tab)
   label = tab.texts(css("#bucket-green small"))[0]
   tab.click("Tip out the green bucket")
-  after = numbers(tab, ".ledger")
-  tipped = before[1] - after[1]
+  after = ledger(tab)
+  tipped = before.in_buckets - after.in_buckets
   expect tipped > 1_000 and label == "{(F64(tipped / 100) / 10.0).to_fixed(1)} L"
-  expect after == [before[0], before[1] - tipped, before[2] + tipped, fallen]
+  expect (after.on_awning, after.on_ground) == (before.on_awning, before.on_ground + tipped)
+  expect after.fallen == fallen
 }
 
 test "the count of drops follows the ropes, and empties when the rain stops" {
@@ -50,14 +53,14 @@ test "the count of drops follows the ropes, and empties when the rain stops" {
   }
 
   wait(4s)
-  [bright, dull, soft] = numbers(tab, ".drumming") else panic("there are three timbres")
+  [bright, dull, soft] = drop_counts(tab) else panic("there are three timbres")
   expect bright == 0 and dull > 130 and 5 < soft < 60
   expect tab.texts(css(".drumming .tone-dull")) == ["Dull on slack cloth {dull}"]
   bar = tab.attribute(css(".drumming .tone-dull"), "style") else ""
   expect bar.contains(" {100 * dull / (dull + soft)}% 3px,")
   tab.type("Rain", "0")
   wait(4s)
-  expect numbers(tab, ".drumming") == [0, 0, 0]
+  expect drop_counts(tab) == [0, 0, 0]
 }
 
 test "the ledger changes five times a second, with or without a countdown" {
@@ -65,11 +68,11 @@ test "the ledger changes five times a second, with or without a countdown" {
   tab.type("Rain ends in", each("Never", "15 minutes"))
   tab.set_frame_rate(20)
   wait(400ms)
-  var shown = numbers(tab, ".ledger"), changes = 0
+  var shown = ledger(tab), changes = 0
   for _ in 0..20 {
     wait(50ms)
-    if numbers(tab, ".ledger") != shown { changes += 1 }
-    shown = numbers(tab, ".ledger")
+    if ledger(tab) != shown { changes += 1 }
+    shown = ledger(tab)
   }
 
   expect changes == 5

@@ -1,10 +1,11 @@
 import test_tabs { BoundingBox, BrowserTab, becomes_true, css, role, wait }
 import ./bucket_control { carry, is_wet_at }
-import ./evening_controls { labels }
 import ./output { Output }
 import ./rules/ropes { Corner }
-import ./testing { numbers, open }
+import ./rules/water { Tally }
+import ./testing { open }
 import ./testing/hearing { SilentOutput, notes_during, sloshes }
+import ./testing/reading { label_of, labels, ledger }
 
 with test_tabs, Output = SilentOutput {}
 
@@ -12,8 +13,6 @@ const red = "Tip out the red bucket"
 const yellow = "Tip out the yellow bucket"
 const green = "Tip out the green bucket"
 const white = "Tip out the white bucket"
-
-fn on_ground(tab: BrowserTab) -> Int { numbers(tab, ".ledger")[2] }
 
 fn haul_all(tab: BrowserTab, tightness: Str) {
   for corner in Corner.all { tab.type("{corner.label} rope", tightness) }
@@ -27,7 +26,7 @@ fn after_a_storm() -> BrowserTab {
   tab.resize(280, 200)
   for (slider, value) in [("Rain", "100"), ("Wind", "0")] { tab.type(slider, value) }
   haul_all(tab, "100")
-  expect becomes_true(1m, () => numbers(tab, ".ledger")[1..3].sum() > 50_000)
+  expect becomes_true(1m, () => ledger(tab).in_buckets + ledger(tab).on_ground > 50_000)
   tab.type("Rain", "0")
 
   // Taut cloth drips for minutes, but slack cloth keeps what's left after five seconds.
@@ -47,7 +46,7 @@ test "the arrow keys take a bucket up and down its scale, and each press rings i
   set_time_limit(240s)
   tab = after_a_storm()
   tab.click("Listen")
-  [on_awning, _, pooled, fallen] = numbers(tab, ".ledger") else panic("there are four figures")
+  before = ledger(tab)
   for (label, hertz, held) in [
     ("C4 1.4 L", 262, 1_429),
     ("D4 2.8 L", 294, 2_858),
@@ -58,36 +57,37 @@ test "the arrow keys take a bucket up and down its scale, and each press rings i
     ("D5 Full", 587, 10_000),
     ("D5 Full", 587, 10_000),
   ] {
-    expect notes_during(() => tab.press_in(green, "up")) == [hertz] and labels(tab)[2] == label
-    expect numbers(tab, ".ledger") == [on_awning, held, pooled - held, fallen]
+    expect notes_during(() => tab.press_in(green, "up")) == [hertz]
+      and label_of(tab, :green) == label
+    expect ledger(tab) == Tally { ..before, in_buckets: held, on_ground: before.on_ground - held }
     expect not tab.is_visible(too_little)
   }
 
   wait(200ms)
   expect is_wet_at(tab, 0.6)
   press_times(tab, yellow, "up", 7)
-  (full, places) = (on_ground(tab), tab.bounding_boxes(css(".buckets button")))
+  (full, places) = (ledger(tab).on_ground, tab.bounding_boxes(css(".buckets button")))
   expect notes_during(() => tab.press_in(yellow, "down")) == [392]
-    and on_ground(tab) == full + 1_714
+    and ledger(tab).on_ground == full + 1_714
   expect notes_during(() => tab.press_in(yellow, "down")) == [330]
-    and on_ground(tab) == full + 3_428
+    and ledger(tab).on_ground == full + 3_428
   expect labels(tab) == ["C3 0.0 L", "E4 8.5 L", "D5 Full", "D4 0.0 L"]
   expect tab.bounding_boxes(css(".buckets button")) == places
 
   tab.press_in(red, "up")
   expect notes_during(() => press_times(tab, red, "down", 2)) == [131, 131]
-  expect labels(tab)[0] == "C3 0.0 L" and sloshes() == 0
+  expect label_of(tab, :red) == "C3 0.0 L" and sloshes() == 0
 }
 
 test "tuning never starts the sound, and a key that's held neither repeats nor scrolls" {
   set_time_limit(240s)
   tab = after_a_storm()
   tab.press_in(green, "up")
-  expect labels(tab)[2] == "C4 1.4 L" and Output.start.calls.is_empty()
+  expect label_of(tab, :green) == "C4 1.4 L" and Output.start.calls.is_empty()
   tab.press_in(green, "down")
   for button in ["Listen", "Mute"] { tab.click(button) }
   tab.press_in(green, "up")
-  expect labels(tab)[2] == "C4 1.4 L" and Output.start.calls.size == 1
+  expect label_of(tab, :green) == "C4 1.4 L" and Output.start.calls.size == 1
   expect Output.play.calls.is_empty()
 
   // This page could scroll either way.
@@ -99,15 +99,15 @@ test "tuning never starts the sound, and a key that's held neither repeats nor s
     for _ in 0..3 { tab.key_repeat(key) }
     tab.key_up(key)
     wait(400ms)
-    expect labels(tab)[2] == label and tab.bounding_box(css("main")).y == -40.0
+    expect label_of(tab, :green) == label and tab.bounding_box(css("main")).y == -40.0
   }
 }
 
 test "with too little on the ground, Up rings the note that the bucket stays on" {
   tab = open()
   tab.click("Listen")
-  expect on_ground(tab) < 1_000
-  expect notes_during(() => tab.press_in(red, "up")) == [131] and labels(tab)[0] == "C3 0.0 L"
+  expect ledger(tab).on_ground < 1_000
+  expect notes_during(() => tab.press_in(red, "up")) == [131] and label_of(tab, :red) == "C3 0.0 L"
 }
 
 const too_little = "Too little water on the ground"
@@ -116,7 +116,7 @@ test "with too little on the ground, Up or a swipe up says so for three seconds,
   set_time_limit(120s)
   tab = open()
   controls = tab.bounding_boxes(css("button, input, select"))
-  figures = numbers(tab, ".ledger")
+  before = ledger(tab)
   expect not tab.is_visible(too_little)
   if each(true, false) {
     tab.press_in(white, "up")
@@ -125,8 +125,9 @@ test "with too little on the ground, Up or a swipe up says so for three seconds,
     tab.pointer_up()
   }
 
-  expect tab.texts(role(:status)) == [too_little] and labels(tab)[3] == "D4 0.0 L"
-  expect numbers(tab, ".ledger")[1..3] == figures[1..3] and Output.start.calls.is_empty()
+  expect tab.texts(role(:status)) == [too_little] and label_of(tab, :white) == "D4 0.0 L"
+  expect ledger(tab).in_buckets == before.in_buckets and ledger(tab).on_ground == before.on_ground
+  expect Output.start.calls.is_empty()
   expect tab.bounding_boxes(css("button, input, select")) == controls
 
   // The step fails if the pointer finds the words, and not the broom.
@@ -170,21 +171,21 @@ test "a bucket that's tuned up to Full tips three seconds later, unless it's tun
   tab.press_in(green, "up")
   tab.set_frame_rate(20)
   wait(2.9s)
-  expect labels(tab)[2] == "D5 Full"
+  expect label_of(tab, :green) == "D5 Full"
   wait(0.2s)
-  expect labels(tab)[2] == "A3 0.0 L"
+  expect label_of(tab, :green) == "A3 0.0 L"
 
   // The wait starts again even if no frame sees the bucket at C5.
   press_times(tab, green, "up", 7)
   wait(2s)
   for key in ["down", "up"] { tab.press_in(green, key) }
   wait(2s)
-  expect labels(tab)[2] == "D5 Full"
+  expect label_of(tab, :green) == "D5 Full"
 
   tab.press_in(green, "down")
   tab.set_frame_rate(1)
   wait(1m)
-  expect labels(tab)[2] == "C5 8.5 L" and numbers(tab, ".ledger")[1] == 8_572
+  expect label_of(tab, :green) == "C5 8.5 L" and ledger(tab).in_buckets == 8_572
 }
 
 // Presses a bucket with the mouse, and moves through these offsets without letting go.
@@ -201,7 +202,7 @@ test "a swipe makes one step when it's let go, the way that it set off" {
   set_time_limit(240s)
   tab = after_a_storm()
   tab.click("Listen")
-  (stood, pooled) = (tab.bounding_box(white), on_ground(tab))
+  (stood, pooled) = (tab.bounding_box(white), ledger(tab).on_ground)
   for (offsets, label, hertz, held) in [
     ([(5.0, -40.0), (5.0, -40.0)], "E4 1.1 L", 330, 1_143),
     ([(0.0, -8.0), (200.0, 60.0)], "G4 2.2 L", 392, 2_286),
@@ -211,16 +212,16 @@ test "a swipe makes one step when it's let go, the way that it set off" {
     before = labels(tab)
     expect notes_during(() => press_and_move(tab, white, offsets)).is_empty()
     expect labels(tab) == before
-    expect notes_during(() => tab.pointer_up()) == [hertz] and labels(tab)[3] == label
-    expect tab.bounding_box(white) == stood and on_ground(tab) == pooled - held
+    expect notes_during(() => tab.pointer_up()) == [hertz] and label_of(tab, :white) == label
+    expect tab.bounding_box(white) == stood and ledger(tab).on_ground == pooled - held
   }
 
   // A drag that sets off sideways stays a drag.
   press_and_move(tab, white, [(100.0, -5.0), (100.0, -200.0)])
-  expect notes_during(() => tab.pointer_up()).is_empty() and on_ground(tab) == pooled - 2_286
+  expect notes_during(() => tab.pointer_up()).is_empty() and ledger(tab).on_ground == pooled - 2_286
   expect tab.bounding_box(white).x.is_near(stood.x + 100.0, 12.0) and sloshes() == 0
   tab.click(white)
-  expect labels(tab)[3] == "D4 0.0 L" and on_ground(tab) == pooled and sloshes() == 1
+  expect label_of(tab, :white) == "D4 0.0 L" and ledger(tab).on_ground == pooled and sloshes() == 1
 }
 
 test "fingers swipe without scrolling, side by side, and not if they're interrupted" {
@@ -232,7 +233,7 @@ test "fingers swipe without scrolling, side by side, and not if they're interrup
   tab.finger_down(white, 30.0, 20.0)
   tab.finger_move(white, 35.0, -20.0)
   tab.finger_up()
-  expect labels(tab)[3] == "G4 2.2 L" and tab.bounding_box(white) == stood
+  expect label_of(tab, :white) == "G4 2.2 L" and tab.bounding_box(white) == stood
 
   // One finger swipes white down and one swipes green up, while a third brushes white.
   tab.finger_down(white, 30.0, 20.0)
@@ -246,9 +247,9 @@ test "fingers swipe without scrolling, side by side, and not if they're interrup
   tab.finger_down(white, 30.0, 20.0)
   tab.finger_move(white, 30.0, -20.0)
   tab.cancel_touch()
-  expect labels(tab)[3] == "E4 1.1 L" and Output.start.calls.is_empty()
+  expect label_of(tab, :white) == "E4 1.1 L" and Output.start.calls.is_empty()
   tab.tap(white)
-  expect labels(tab)[3] == "D4 0.0 L"
+  expect label_of(tab, :white) == "D4 0.0 L"
 }
 
 test "a slow swipe down saves a full bucket whose wait ran out in the hand" {
@@ -260,7 +261,7 @@ test "a slow swipe down saves a full bucket whose wait ran out in the hand" {
   wait(4s)
   tab.pointer_up()
   wait(4s)
-  expect labels(tab)[2] == "C5 8.5 L"
+  expect label_of(tab, :green) == "C5 8.5 L"
 }
 
 test "the hint says how to tune a bucket" {
@@ -304,7 +305,7 @@ test "no line crosses the label of a red bucket that the rain has filled to 4.2 
   carry(tab, red, 760.0)
   for rope in ["Back left rope", "Back right rope"] { tab.type(rope, "100") }
   tab.set_frame_rate(20)
-  expect becomes_true(20s, () => labels(tab)[0] == "D3 4.2 L")
+  expect becomes_true(20s, () => label_of(tab, :red) == "D3 4.2 L")
 
   // It waits in a dry corner until the awning has stopped dripping.
   carry(tab, red, 0.0)
@@ -315,7 +316,7 @@ test "no line crosses the label of a red bucket that the rain has filled to 4.2 
   for x in [0.0, 1279.0, 400.0] {
     carry(tab, red, x)
     expect_line_beside_label(tab)
-    expect labels(tab)[0] == "D3 4.2 L"
+    expect label_of(tab, :red) == "D3 4.2 L"
   }
 }
 
@@ -334,17 +335,17 @@ test "a swipe, a click and a drag in a bucket's mouth leave the one behind it al
   press_times(tab, white, "up", 2)
   press_times(tab, red, "up", 5)
   wait(1s)
-  (stood, behind, pooled) = (tab.bounding_box(white), tab.bounding_box(red), on_ground(tab))
+  (stood, behind, pooled) = (tab.bounding_box(white), tab.bounding_box(red), ledger(tab).on_ground)
   press_at(tab, 91.0, 506.0, upward: 40.0)
-  expect labels(tab)[3] == "A4 3.4 L" and on_ground(tab) == pooled - 1_143
+  expect label_of(tab, :white) == "A4 3.4 L" and ledger(tab).on_ground == pooled - 1_143
   press_at(tab, 91.0, 506.0)
-  expect labels(tab)[3] == "D4 0.0 L"
+  expect label_of(tab, :white) == "D4 0.0 L"
 
   // It's in the middle of its tip.
   wait(400ms)
   press_at(tab, 91.0, 506.0, rightward: 300.0)
   expect tab.bounding_box(white).x.is_near(stood.x + 300.0, 30.0)
-  expect tab.bounding_box(red) == behind and numbers(tab, ".ledger")[1] == 11_429
+  expect tab.bounding_box(red) == behind and ledger(tab).in_buckets == 11_429
 }
 
 test "a swipe from a bucket's mouth tunes it, by mouse or by finger, and doesn't scroll" {
@@ -352,7 +353,7 @@ test "a swipe from a bucket's mouth tunes it, by mouse or by finger, and doesn't
   tab = after_a_storm()
   wait(1s)
   press_at(tab, 762.0, 475.0, upward: 40.0)
-  expect labels(tab)[2] == "C4 1.4 L" and numbers(tab, ".ledger")[1] == 1_429
+  expect label_of(tab, :green) == "C4 1.4 L" and ledger(tab).in_buckets == 1_429
   for (width, height) in [(390, 800), (844, 390)] {
     tab.press_in(green, "down")
     tab.resize(width, height)
@@ -362,7 +363,7 @@ test "a swipe from a bucket's mouth tunes it, by mouse or by finger, and doesn't
     tab.finger_down(css(".scene"), x, y)
     tab.finger_move(css(".scene"), x, y - 40.0)
     tab.finger_up()
-    expect labels(tab)[2] == "C4 1.4 L" and tab.bounding_box(css("main")).y == 0.0
+    expect label_of(tab, :green) == "C4 1.4 L" and tab.bounding_box(css("main")).y == 0.0
   }
 }
 

@@ -1,8 +1,8 @@
 import test_tabs { css, wait }
-import ./evening_controls { is_all_off, rain_word, time_left }
 import ./output { Output }
-import ./testing { numbers, open }
+import ./testing { open }
 import ./testing/hearing { SilentOutput, heard_rain, is_raindrop }
+import ./testing/reading { is_all_off, ledger, rain_word, time_left }
 
 with test_tabs, Output = SilentOutput {}, WallClock = StoppedClock {}
 
@@ -38,12 +38,12 @@ test "the rain dies away while its handle stays put, and can be brought back" {
 
   sleep_for(1s)
   expect is_all_off(tab) and tab.value("Rain") == "0" and rain_word(tab) == "Stopped"
-  fallen = numbers(tab, ".ledger")[3]
+  fallen = ledger(tab).fallen
   wait(3s)
-  expect numbers(tab, ".ledger")[3] == fallen
+  expect ledger(tab).fallen == fallen
   tab.type("Rain", "40")
   wait(3s)
-  expect heard_rain() == 40 and numbers(tab, ".ledger")[3] > fallen
+  expect heard_rain() == 40 and ledger(tab).fallen > fallen
 }
 
 test "the countdown goes on while the device sleeps, and no rain is made up" {
@@ -58,9 +58,9 @@ test "the countdown goes on while the device sleeps, and no rain is made up" {
   wait(each(300ms, 350ms))
   tab.set_frame_rate(5)
   sleep_for(1m)
-  before_nap = numbers(tab, ".ledger")[3]
+  before_nap = ledger(tab).fallen
   sleep_for(4m)
-  (fallen, cues) = (numbers(tab, ".ledger")[3], Output.play.calls.size)
+  (fallen, cues) = (ledger(tab).fallen, Output.play.calls.size)
 
   // A second of this shower is over half a liter.
   expect time_left(tab) == ["10:00"] and fallen - before_nap < 250
@@ -69,10 +69,10 @@ test "the countdown goes on while the device sleeps, and no rain is made up" {
 
   // The ledger catches up with what fell just before the sleep, which is under a fifth of a
   // second's.
-  on_waking = numbers(tab, ".ledger")[3]
+  on_waking = ledger(tab).fallen
   expect 0 <= on_waking - fallen < 150
   wait(3s)
-  expect numbers(tab, ".ledger")[3] == on_waking
+  expect ledger(tab).fallen == on_waking
 
   // The awning is still heard to drip.
   sounds = Output.play.calls[cues..].flat_map(call => call.args.cue.sounds)
