@@ -1,6 +1,8 @@
 import test_tabs { BrowserTab, becomes_true, css, open_tab, wait }
 import ./output { Output }
+import ./rules/buckets { Bucket }
 import ./testing { open }
+import ./testing/handling { button_of }
 import ./testing/hearing { SilentOutput }
 import ./testing/reading { ledger }
 
@@ -70,10 +72,10 @@ test "a phone that's held sideways shows Listen, and each label is on its bucket
   tab.resize(844, 390)
   listen = tab.bounding_box("Listen")
   expect listen.y + listen.height <= 390.0
-  for color in ["red", "yellow", "green", "white"] {
-    bucket = tab.bounding_box("Tip out the {color} bucket")
-    for line in tab.bounding_boxes(css("#bucket-{color} > *")) {
-      expect bucket.y < line.y and line.y + line.height <= bucket.y + bucket.height
+  for bucket in Bucket.all {
+    box = tab.bounding_box(button_of(bucket))
+    for line in tab.bounding_boxes(css("#bucket-{bucket.name} > *")) {
+      expect box.y < line.y and line.y + line.height <= box.y + box.height
       expect line.height > 10.0
     }
   }

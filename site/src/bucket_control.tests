@@ -1,36 +1,27 @@
 import test_tabs { BrowserTab, TestColor, becomes_true, css, wait }
 import ./testing { open }
+import ./testing/handling { button_of, carry, press_key, raise_the_back, stroke }
 import ./testing/reading { label_of }
 
 with test_tabs
 
-const green = "Tip out the green bucket"
-
-fn middle_of(tab: BrowserTab, bucket: Str) -> F64 {
-  box = tab.bounding_box(bucket)
+fn middle_of(tab: BrowserTab, bucket: Bucket) -> F64 {
+  box = tab.bounding_box(button_of(bucket))
   box.x + box.width / 2.0
 }
 
 // Whether the green bucket is painted in its deeper, wet green at this share of its height.
 pub fn is_wet_at(tab: BrowserTab, share: F64) -> Bool {
-  box = tab.bounding_box(green)
+  box = tab.bounding_box(button_of(:green))
   color = tab.color_at(css("#picture"), box.x + 0.4 * box.width, box.y + (1.0 - share) * box.height)
   Int(color.g) > 4 * Int(color.r)
 }
 
-// Raising the back of the awning sends its puddles over the front.
 fn with_water() -> BrowserTab {
   tab = open()
-  for rope in ["Back left rope", "Back right rope"] { tab.type(rope, "100") }
+  raise_the_back(tab)
   wait(6s)
   tab
-}
-
-fn drag_by(tab: BrowserTab, pixels: F64) {
-  tab.point_at(green, 30.0, 30.0)
-  tab.pointer_down()
-  tab.point_at(green, 30.0 + pixels, 30.0)
-  tab.pointer_up()
 }
 
 test "a bucket shows its note and its level, and a click tips it out" {
@@ -40,18 +31,18 @@ test "a bucket shows its note and its level, and a click tips it out" {
   expect 2.0 < liters < 9.0
   expect words[0] == ["A3", "C4", "D4", "E4", "G4", "A4", "C5"][(0.7 * liters).to_int_clamped(0, 6)]
   expect is_wet_at(tab, liters / 10.0 - 0.15) and not is_wet_at(tab, liters / 10.0 + 0.05)
-  tab.click(green)
+  tab.click(button_of(:green))
   expect label_of(tab, :green) == "A3 0.0 L"
 }
 
 test "dragging a bucket carries its water along, and Enter still tips it out afterward" {
   set_time_limit(120s)
   tab = with_water()
-  before = middle_of(tab, green)
-  drag_by(tab, 300.0)
-  expect middle_of(tab, green).is_near(before + 300.0, 12.0)
+  before = middle_of(tab, :green)
+  stroke(tab, button_of(:green), [(300.0, 0.0)])
+  expect middle_of(tab, :green).is_near(before + 300.0, 12.0)
   expect not label_of(tab, :green).starts_with("A3")
-  tab.press_in(green, "enter")
+  press_key(tab, :green, "enter")
   expect label_of(tab, :green) == "A3 0.0 L"
 }
 
@@ -59,49 +50,38 @@ test "a press tips a bucket out only if it stays put, whichever way it goes and 
   set_time_limit(120s)
   tab = with_water()
   for degrees in 0..360 by 45 {
+    angle = F64(degrees).to_radians()
     for pixels in [8.0, 25.0] {
-      press_and_stray(tab, degrees, pixels)
+      stroke(tab, button_of(:green), [(pixels * angle.cos(), pixels * angle.sin()), (0.0, 0.0)])
       expect not label_of(tab, :green).starts_with("A3")
     }
   }
 
-  press_and_stray(tab, 45, 4.0)
+  // That's four pixels away.
+  stroke(tab, button_of(:green), [(2.83, 2.83), (0.0, 0.0)])
   expect label_of(tab, :green) == "A3 0.0 L"
-}
-
-fn press_and_stray(tab: BrowserTab, degrees: Int, pixels: F64) {
-  (box, angle) = (tab.bounding_box(green), F64(degrees).to_radians())
-  tab.point_at(green, 50.0, 30.0)
-  tab.pointer_down()
-  for distance in [pixels, 0.0] {
-    (x, y) = (box.x + 50.0 + distance * angle.cos(), box.y + 30.0 + distance * angle.sin())
-    tab.point_at(css(".scene"), x, y)
-  }
-
-  tab.pointer_up()
 }
 
 test "a bucket that's dropped on another stands beside it" {
   tab = open()
-  yellow = "Tip out the yellow bucket"
-  before = middle_of(tab, green)
-  drag_by(tab, middle_of(tab, yellow) - before)
-  expect middle_of(tab, green) < before
-  expect not tab.bounding_box(green).overlaps(tab.bounding_box(yellow))
+  before = middle_of(tab, :green)
+  stroke(tab, button_of(:green), [(middle_of(tab, :yellow) - before, 0.0)])
+  expect middle_of(tab, :green) < before
+  expect not tab.bounding_box(button_of(:green)).overlaps(tab.bounding_box(button_of(:yellow)))
 }
 
 test "the arrow keys move a bucket by a cell" {
   tab = open()
-  before = middle_of(tab, green)
-  tab.press_in(green, "left")
-  expect middle_of(tab, green).is_near(before - 17.4, 0.5)
-  tab.press_in(green, "right")
-  expect middle_of(tab, green).is_near(before, 0.5)
+  before = middle_of(tab, :green)
+  press_key(tab, :green, "left")
+  expect middle_of(tab, :green).is_near(before - 17.4, 0.5)
+  press_key(tab, :green, "right")
+  expect middle_of(tab, :green).is_near(before, 0.5)
 }
 
 test "resting on a bucket explains it" {
   tab = open()
-  tab.hover(green)
+  tab.hover(button_of(:green))
   wait(1s)
   expect tab.is_visible(
     "Swipe up or down, or press ↑ or ↓, to tune it with water from the ground. Drag sideways to move it, or click to tip it out."
@@ -111,41 +91,26 @@ test "resting on a bucket explains it" {
 test "after a drag that's interrupted, a tap still tips the bucket out" {
   set_time_limit(120s)
   tab = with_water()
-  tab.finger_down(green, 30.0, 30.0)
-  tab.finger_move(green, 330.0, 30.0)
+  tab.finger_down(button_of(:green), 30.0, 30.0)
+  tab.finger_move(button_of(:green), 330.0, 30.0)
   tab.cancel_touch()
   expect not label_of(tab, :green).starts_with("A3")
-  tab.tap(green)
+  tab.tap(button_of(:green))
   expect label_of(tab, :green) == "A3 0.0 L"
 }
 
 test "dragging a bucket straight up doesn't tip it out" {
   set_time_limit(120s)
   tab = with_water()
-  tab.point_at(green, 30.0, 30.0)
-  tab.pointer_down()
-  tab.point_at(green, 32.0, -90.0)
-  tab.pointer_up()
+  stroke(tab, button_of(:green), [(2.0, -120.0)])
   expect not label_of(tab, :green).starts_with("A3")
-}
-
-const red = "Tip out the red bucket"
-
-// Drags a bucket by its middle, to this many pixels across the window.
-pub fn carry(tab: BrowserTab, bucket: Str, x: F64) {
-  tab.hover(bucket)
-  tab.pointer_down()
-  tab.point_at(css(".scene"), x, 500.0)
-  tab.pointer_up()
 }
 
 test "a click on a bucket doesn't tip out the one that's behind it" {
   set_time_limit(120s)
   tab = with_water()
-  for bucket in [red, green] { carry(tab, bucket, 0.0) }
-  tab.point_at(red, 90.0, 60.0)
-  tab.pointer_down()
-  tab.pointer_up()
+  for bucket in [Bucket.red, :green] { carry(tab, bucket, 0.0) }
+  stroke(tab, button_of(:red), [], from: (90.0, 60.0))
   expect label_of(tab, :red) == "C3 0.0 L" and not label_of(tab, :green).starts_with("A3")
 }
 
@@ -159,7 +124,7 @@ fn painted_at(tab: BrowserTab, x: F64, y: F64) -> Bucket? {
 
 test "wherever a bucket shows, it takes the pointer, and its label is on it or flies from it" {
   set_time_limit(120s)
-  (near, far) = each((red, green), (green, red))
+  (near, far) = each((Bucket.red, Bucket.green), (Bucket.green, Bucket.red))
   (near_x, far_x) = each((0.0, 0.0), (1279.0, 1120.0), (180.0, 230.0))
   tab = open()
   tab.type("Rain", "0")
@@ -167,9 +132,9 @@ test "wherever a bucket shows, it takes the pointer, and its label is on it or f
   carry(tab, far, far_x)
   wait(400ms)
   for bucket in [Bucket.red, Bucket.green] {
-    (button, note) = ("Tip out the {bucket.name} bucket", css("#bucket-{bucket.name} b"))
+    (button, note) = (button_of(bucket), css("#bucket-{bucket.name} b"))
     (box, words) = (tab.bounding_box(button), tab.bounding_box(note))
-    if button == far and tab.count(css(".flag")) == 1 {
+    if bucket == far and tab.count(css(".flag")) == 1 {
       flag = tab.bounding_box(css("#bucket-{bucket.name}.flag"))
       pole = if flag.x < 640.0 { flag.x + 1.0 } else { flag.x + flag.width - 1.0 }
       expect painted_at(tab, pole, box.y - 0.06 * box.height) == bucket
@@ -193,9 +158,10 @@ test "the red bucket shows whole at both back spots, and the page still fits" {
   (x, edge) = each((0.0, 1.0), (1279.0, 1278.0))
   tab = open()
   tab.type("Rain", "0")
-  carry(tab, red, x)
+  carry(tab, :red, x)
   wait(400ms)
-  (box, bottom) = (tab.bounding_box(red), tab.bounding_box(css("#picture")).height - 2.0)
+  (box, bottom) =
+    (tab.bounding_box(button_of(:red)), tab.bounding_box(css("#picture")).height - 2.0)
   expect (box.x + box.width / 2.0 - edge).abs() < 100.0
   expect painted_at(tab, box.x + box.width / 2.0, box.y + box.height) == :red
   expect painted_at(tab, box.x + box.width / 2.0, bottom) is none
@@ -209,25 +175,23 @@ test "the red bucket shows whole at both back spots, and the page still fits" {
 
 test "a bucket's mouth looks the same whichever bucket stands behind it" {
   set_time_limit(120s)
-  (near, x) = each((green, 0.0), ("Tip out the white bucket", 1279.0))
+  (near, x) = each((Bucket.green, 0.0), (:white, 1279.0))
   tab = open()
   tab.type("Rain", "0")
   carry(tab, near, x)
   alone = mouth_of(tab, near)
-  for far in [red, "Tip out the yellow bucket"] {
+  for far in [Bucket.red, :yellow] {
     carry(tab, far, x)
     expect mouth_of(tab, near) == alone
 
     // The next one stands where this one did.
-    for _ in 0..7 {
-      tab.press_in(far, if x == 0.0 { "right" } else { "left" })
-    }
+    press_key(tab, far, if x == 0.0 { "right" } else { "left" }, times: 7)
   }
 }
 
-fn mouth_of(tab: BrowserTab, bucket: Str) -> List<TestColor> {
+fn mouth_of(tab: BrowserTab, bucket: Bucket) -> List<TestColor> {
   wait(1s)
-  box = tab.bounding_box(bucket)
+  box = tab.bounding_box(button_of(bucket))
   [0.2, 0.35, 0.5, 0.65, 0.8].map(share => {
     tab.color_at(css("#picture"), box.x + share * box.width, box.y - 0.06 * box.height)
   })
@@ -235,9 +199,9 @@ fn mouth_of(tab: BrowserTab, bucket: Str) -> List<TestColor> {
 
 test "a tall bucket behind a short one isn't painted in its mouth" {
   tab = open()
-  for bucket in [green, red] { carry(tab, bucket, 0.0) }
+  for bucket in [Bucket.green, :red] { carry(tab, bucket, 0.0) }
   wait(400ms)
-  box = tab.bounding_box(green)
+  box = tab.bounding_box(button_of(:green))
   expect painted_at(tab, box.x + 0.7 * box.width, box.y - 0.06 * box.height) == :green
 }
 
@@ -246,10 +210,7 @@ pub fn with_all_full() -> BrowserTab {
   tab = open()
   tab.type("Rain", "100")
   expect becomes_true(1m, () => tab.count(css("small", text: "Full")) == 2)
-  for (full, aside, empty) in [
-    ("Tip out the yellow bucket", 650.0, red),
-    (green, 1020.0, "Tip out the white bucket"),
-  ] {
+  for (full, aside, empty) in [(Bucket.yellow, 650.0, Bucket.red), (:green, 1020.0, :white)] {
     under_stream = middle_of(tab, full)
     carry(tab, full, aside)
     carry(tab, empty, under_stream)
@@ -263,7 +224,7 @@ test "a full bucket keeps its color" {
   set_time_limit(240s)
   tab = with_all_full()
   for bucket in Bucket.all {
-    box = tab.bounding_box("Tip out the {bucket.name} bucket")
+    box = tab.bounding_box(button_of(bucket))
     color = tab.color_at(css("#picture"), box.x + 0.4 * box.width, box.y + 0.7 * box.height)
     (r, g, b) = (Int(color.r), Int(color.g), Int(color.b))
     expect match bucket {

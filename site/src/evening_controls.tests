@@ -5,6 +5,7 @@ import ./bucket_control { with_all_full }
 import ./output { Output }
 import ./rules/water { Tally }
 import ./testing { open }
+import ./testing/handling { button_of, press_and_move, set_weather }
 import ./testing/hearing { SilentOutput, heard_rain, is_glug, sloshes }
 import ./testing/reading { drop_counts, is_all_off, label_of, labels, ledger, rain_word, time_left }
 
@@ -14,7 +15,7 @@ test "the word, the drops and the hiss follow a passing shower, and the handle s
   set_time_limit(480s)
   tab = open()
   tab.set_frame_rate(1)
-  for (slider, value) in [("Rain", "80"), ("Wind", "0")] { tab.type(slider, value) }
+  set_weather(tab, rain: 80, wind: 0)
   tab.click("Passing showers")
   expect becomes_true(3m, () => rain_word(tab) == "Drizzle")
   expect Output.start.calls.is_empty()
@@ -47,8 +48,6 @@ test "showers pass in a background tab that has no sound" {
   expect rain_word(tab) == "Drizzle"
 }
 
-const yellow = "Tip out the yellow bucket"
-
 fn yellow_and_green(tab: BrowserTab) -> List<Text> {
   [label_of(tab, :yellow), label_of(tab, :green)]
 }
@@ -59,7 +58,7 @@ fn with_two_full() -> BrowserTab {
 
   // A small picture is quicker to paint.
   tab.resize(280, 200)
-  for (slider, value) in [("Rain", "100"), ("Wind", "0")] { tab.type(slider, value) }
+  set_weather(tab, rain: 100, wind: 0)
   expect becomes_true(1m, () => yellow_and_green(tab) == ["A4 Full", "D5 Full"])
   tab.type("Rain", "0")
 
@@ -98,11 +97,9 @@ test "a click cancels a bucket's wait, and a drag puts it off until it's let go"
   tab.click("Listen")
   tab.click("Buckets tip when full")
   wait(1s)
-  tab.click("Tip out the green bucket")
+  tab.click(button_of(:green))
   wait(1s)
-  tab.point_at(yellow, 30.0, 30.0)
-  tab.pointer_down()
-  tab.point_at(yellow, 70.0, 30.0)
+  press_and_move(tab, button_of(:yellow), [(40.0, 0.0)])
   wait(4s)
   expect label_of(tab, :yellow) == "A4 Full"
   expect ledger(tab).on_ground == on_ground + 10_000 and sloshes() == 1
@@ -116,11 +113,11 @@ test "Space and each finger hold a bucket, until they let go or the window is le
   tab = with_two_full()
   tab.click("Buckets tip when full")
   for finger in [1, 2] {
-    tab.finger_down(yellow, 30.0 * F64(finger), 30.0, finger: finger)
+    tab.finger_down(button_of(:yellow), 30.0 * F64(finger), 30.0, finger: finger)
   }
 
   tab.finger_up(finger: 2)
-  tab.focus("Tip out the green bucket")
+  tab.focus(button_of(:green))
   tab.key_down("space")
   wait(4s)
   expect yellow_and_green(tab) == ["A4 Full", "D5 Full"]

@@ -1,5 +1,7 @@
 import test_tabs { BrowserTab, css, wait }
+import ./rules/buckets { Bucket }
 import ./testing { open }
+import ./testing/handling { button_of, haul_all, raise_the_back, set_weather }
 import ./testing/reading { drop_counts, ledger }
 
 with test_tabs
@@ -16,7 +18,7 @@ test "the ledger adds up through a downpour" {
 
   last = ledger(tab)
   expect last.on_awning > 500 and last.in_buckets > 500 and last.on_ground > 500
-  for color in ["red", "yellow", "green", "white"] { tab.click("Tip out the {color} bucket") }
+  for bucket in Bucket.all { tab.click(button_of(bucket)) }
   expect tab.texts(css(".ledger div"))[1] == "In the buckets 0.000 L"
 }
 
@@ -31,14 +33,14 @@ fn wait_for_drips_to_stop(tab: BrowserTab) {
 test "tipping out a bucket moves just its water to the ground" {
   set_time_limit(120s)
   tab = open()
-  for weather in ["Rain", "Wind"] { tab.type(weather, "0") }
-  for rope in ["Back left rope", "Back right rope"] { tab.type(rope, "100") }
+  set_weather(tab, rain: 0, wind: 0)
+  raise_the_back(tab)
   wait(1s)
   fallen = ledger(tab).fallen
   wait_for_drips_to_stop(tab)
   before = ledger(tab)
   label = tab.texts(css("#bucket-green small"))[0]
-  tab.click("Tip out the green bucket")
+  tab.click(button_of(:green))
   after = ledger(tab)
   tipped = before.in_buckets - after.in_buckets
   expect tipped > 1_000 and label == "{(F64(tipped / 100) / 10.0).to_fixed(1)} L"
@@ -48,10 +50,7 @@ test "tipping out a bucket moves just its water to the ground" {
 
 test "the count of drops follows the ropes, and empties when the rain stops" {
   tab = open()
-  for corner in ["Back left", "Back right", "Front left", "Front right"] {
-    tab.type("{corner} rope", "0")
-  }
-
+  haul_all(tab, 0)
   wait(4s)
   [bright, dull, soft] = drop_counts(tab) else panic("there are three timbres")
   expect bright == 0 and dull > 130 and 5 < soft < 60

@@ -1,5 +1,6 @@
 import test_tabs { css, wait }
 import ./testing { open }
+import ./testing/handling { haul_all, set_weather }
 import ./testing/hearing { SilentOutput, cues_during, is_raindrop, sounds_during }
 
 with test_tabs, Output = SilentOutput {}
@@ -27,13 +28,10 @@ test "the first poke starts the sound, but a poke doesn't undo Mute" {
 }
 
 test "letting out the ropes takes the brightness out of the drumming" {
-  (tightness, is_bright) = each(("100", true), ("0", false))
+  (tightness, is_bright) = each((100, true), (0, false))
   tab = open()
   tab.click("Listen")
-  for corner in ["Back left", "Back right", "Front left", "Front right"] {
-    tab.type("{corner} rope", tightness)
-  }
-
+  haul_all(tab, tightness)
   wait(1s)
 
   // Only a drop on cloth falls in pitch.
@@ -62,7 +60,7 @@ test "the rain can still be heard from a hidden tab, at the same pace" {
 
 test "coming back to the tab doesn't replay time that it played while hidden" {
   tab = open()
-  for (slider, value) in [("Rain", "100"), ("Wind", "0")] { tab.type(slider, value) }
+  set_weather(tab, rain: 100, wind: 0)
   tab.click("Listen")
   tab.hide()
   wait(1s)
@@ -80,7 +78,7 @@ test "the rain keeps its pace at any frame rate, however the tab is hidden and s
   set_time_limit(120s)
   tab = open()
   tab.set_frame_rate(each(5, 20))
-  for (slider, value) in [("Rain", "100"), ("Wind", "0")] { tab.type(slider, value) }
+  set_weather(tab, rain: 100, wind: 0)
   tab.click("Listen")
   (hidden, shown) = each((400ms, 200ms), (30ms, 570ms))
   sounds = sounds_during(() => {

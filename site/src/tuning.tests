@@ -1,22 +1,16 @@
 import test_tabs { BoundingBox, BrowserTab, becomes_true, css, role, wait }
-import ./bucket_control { carry, is_wet_at }
+import ./bucket_control { is_wet_at }
 import ./output { Output }
-import ./rules/ropes { Corner }
+import ./rules/buckets { Bucket }
 import ./rules/water { Tally }
 import ./testing { open }
+import ./testing/handling {
+  button_of, carry, haul_all, press_and_move, press_key, raise_the_back, set_weather, stroke,
+}
 import ./testing/hearing { SilentOutput, notes_during, sloshes }
 import ./testing/reading { label_of, labels, ledger }
 
 with test_tabs, Output = SilentOutput {}
-
-const red = "Tip out the red bucket"
-const yellow = "Tip out the yellow bucket"
-const green = "Tip out the green bucket"
-const white = "Tip out the white bucket"
-
-fn haul_all(tab: BrowserTab, tightness: Str) {
-  for corner in Corner.all { tab.type("{corner.label} rope", tightness) }
-}
 
 // The rain has stopped, nothing is dripping, the buckets are empty and the ground has over 50 L.
 fn after_a_storm() -> BrowserTab {
@@ -24,22 +18,18 @@ fn after_a_storm() -> BrowserTab {
 
   // A small picture is quicker to paint.
   tab.resize(280, 200)
-  for (slider, value) in [("Rain", "100"), ("Wind", "0")] { tab.type(slider, value) }
-  haul_all(tab, "100")
+  set_weather(tab, rain: 100, wind: 0)
+  haul_all(tab, 100)
   expect becomes_true(1m, () => ledger(tab).in_buckets + ledger(tab).on_ground > 50_000)
   tab.type("Rain", "0")
 
   // Taut cloth drips for minutes, but slack cloth keeps what's left after five seconds.
-  haul_all(tab, "0")
+  haul_all(tab, 0)
   wait(8s)
   tab.resize(1280, 800)
-  for bucket in [red, yellow, green, white] { tab.click(bucket) }
+  for bucket in Bucket.all { tab.click(button_of(bucket)) }
 
   tab
-}
-
-fn press_times(tab: BrowserTab, bucket: Str, key: Str, times: Int) {
-  for _ in 0..times { tab.press_in(bucket, key) }
 }
 
 test "the arrow keys take a bucket up and down its scale, and each press rings it once" {
@@ -57,7 +47,7 @@ test "the arrow keys take a bucket up and down its scale, and each press rings i
     ("D5 Full", 587, 10_000),
     ("D5 Full", 587, 10_000),
   ] {
-    expect notes_during(() => tab.press_in(green, "up")) == [hertz]
+    expect notes_during(() => press_key(tab, :green, "up")) == [hertz]
       and label_of(tab, :green) == label
     expect ledger(tab) == Tally { ..before, in_buckets: held, on_ground: before.on_ground - held }
     expect not tab.is_visible(too_little)
@@ -65,34 +55,34 @@ test "the arrow keys take a bucket up and down its scale, and each press rings i
 
   wait(200ms)
   expect is_wet_at(tab, 0.6)
-  press_times(tab, yellow, "up", 7)
+  press_key(tab, :yellow, "up", times: 7)
   (full, places) = (ledger(tab).on_ground, tab.bounding_boxes(css(".buckets button")))
-  expect notes_during(() => tab.press_in(yellow, "down")) == [392]
+  expect notes_during(() => press_key(tab, :yellow, "down")) == [392]
     and ledger(tab).on_ground == full + 1_714
-  expect notes_during(() => tab.press_in(yellow, "down")) == [330]
+  expect notes_during(() => press_key(tab, :yellow, "down")) == [330]
     and ledger(tab).on_ground == full + 3_428
   expect labels(tab) == ["C3 0.0 L", "E4 8.5 L", "D5 Full", "D4 0.0 L"]
   expect tab.bounding_boxes(css(".buckets button")) == places
 
-  tab.press_in(red, "up")
-  expect notes_during(() => press_times(tab, red, "down", 2)) == [131, 131]
+  press_key(tab, :red, "up")
+  expect notes_during(() => press_key(tab, :red, "down", times: 2)) == [131, 131]
   expect label_of(tab, :red) == "C3 0.0 L" and sloshes() == 0
 }
 
 test "tuning never starts the sound, and a key that's held neither repeats nor scrolls" {
   set_time_limit(240s)
   tab = after_a_storm()
-  tab.press_in(green, "up")
+  press_key(tab, :green, "up")
   expect label_of(tab, :green) == "C4 1.4 L" and Output.start.calls.is_empty()
-  tab.press_in(green, "down")
+  press_key(tab, :green, "down")
   for button in ["Listen", "Mute"] { tab.click(button) }
-  tab.press_in(green, "up")
+  press_key(tab, :green, "up")
   expect label_of(tab, :green) == "C4 1.4 L" and Output.start.calls.size == 1
   expect Output.play.calls.is_empty()
 
   // This page could scroll either way.
   tab.resize(740, 300)
-  tab.focus(green)
+  tab.focus(button_of(:green))
   tab.scroll_by(css("main"), 0.0, 40.0)
   for (key, label) in [("up", "D4 2.8 L"), ("down", "C4 1.4 L")] {
     tab.key_down(key)
@@ -107,7 +97,8 @@ test "with too little on the ground, Up rings the note that the bucket stays on"
   tab = open()
   tab.click("Listen")
   expect ledger(tab).on_ground < 1_000
-  expect notes_during(() => tab.press_in(red, "up")) == [131] and label_of(tab, :red) == "C3 0.0 L"
+  expect notes_during(() => press_key(tab, :red, "up")) == [131]
+    and label_of(tab, :red) == "C3 0.0 L"
 }
 
 const too_little = "Too little water on the ground"
@@ -119,10 +110,9 @@ test "with too little on the ground, Up or a swipe up says so for three seconds,
   before = ledger(tab)
   expect not tab.is_visible(too_little)
   if each(true, false) {
-    tab.press_in(white, "up")
+    press_key(tab, :white, "up")
   } else {
-    press_and_move(tab, white, [(0.0, -40.0)])
-    tab.pointer_up()
+    stroke(tab, button_of(:white), [(0.0, -40.0)])
   }
 
   expect tab.texts(role(:status)) == [too_little] and label_of(tab, :white) == "D4 0.0 L"
@@ -134,23 +124,23 @@ test "with too little on the ground, Up or a swipe up says so for three seconds,
   words = tab.bounding_box(css(".notice p"))
   tab.point_at("Broom", words.x + words.width / 2.0, words.y + words.height / 2.0)
   wait(2s)
-  tab.press_in(red, "up")
+  press_key(tab, :red, "up")
   wait(2.9s)
   expect tab.is_visible(too_little)
   wait(0.2s)
   expect not tab.is_visible(too_little)
 
   // It answers only the last step.
-  tab.press_in(red, "up")
-  tab.press_in(red, "down")
+  press_key(tab, :red, "up")
+  press_key(tab, :red, "down")
   expect not tab.is_visible(too_little)
 }
 
 test "on a phone, the words about the ground cover no rope and no label" {
   set_time_limit(120s)
   tab = open()
-  for bucket in [white, red, yellow, green] { carry(tab, bucket, 0.0) }
-  tab.press_in(white, "up")
+  for bucket in [Bucket.white, :red, :yellow, :green] { carry(tab, bucket, 0.0) }
+  press_key(tab, :white, "up")
   for (width, height) in [(390, 800), (844, 390)] {
     tab.resize(width, height)
     wait(200ms)
@@ -164,11 +154,11 @@ test "a bucket that's tuned up to Full tips three seconds later, unless it's tun
   set_time_limit(240s)
   tab = after_a_storm()
   tab.click("Buckets tip when full")
-  press_times(tab, green, "up", 6)
+  press_key(tab, :green, "up", times: 6)
 
   // The time since the last frame isn't part of the wait.
   wait(190ms)
-  tab.press_in(green, "up")
+  press_key(tab, :green, "up")
   tab.set_frame_rate(20)
   wait(2.9s)
   expect label_of(tab, :green) == "D5 Full"
@@ -176,33 +166,23 @@ test "a bucket that's tuned up to Full tips three seconds later, unless it's tun
   expect label_of(tab, :green) == "A3 0.0 L"
 
   // The wait starts again even if no frame sees the bucket at C5.
-  press_times(tab, green, "up", 7)
+  press_key(tab, :green, "up", times: 7)
   wait(2s)
-  for key in ["down", "up"] { tab.press_in(green, key) }
+  for key in ["down", "up"] { press_key(tab, :green, key) }
   wait(2s)
   expect label_of(tab, :green) == "D5 Full"
 
-  tab.press_in(green, "down")
+  press_key(tab, :green, "down")
   tab.set_frame_rate(1)
   wait(1m)
   expect label_of(tab, :green) == "C5 8.5 L" and ledger(tab).in_buckets == 8_572
-}
-
-// Presses a bucket with the mouse, and moves through these offsets without letting go.
-fn press_and_move(tab: BrowserTab, bucket: Str, offsets: [(F64, F64)]) {
-  box = tab.bounding_box(bucket)
-  tab.point_at(bucket, 50.0, 30.0)
-  tab.pointer_down()
-  for (x, y) in offsets {
-    tab.point_at(css(".scene"), box.x + 50.0 + x, box.y + 30.0 + y)
-  }
 }
 
 test "a swipe makes one step when it's let go, the way that it set off" {
   set_time_limit(240s)
   tab = after_a_storm()
   tab.click("Listen")
-  (stood, pooled) = (tab.bounding_box(white), ledger(tab).on_ground)
+  (stood, pooled) = (tab.bounding_box(button_of(:white)), ledger(tab).on_ground)
   for (offsets, label, hertz, held) in [
     ([(5.0, -40.0), (5.0, -40.0)], "E4 1.1 L", 330, 1_143),
     ([(0.0, -8.0), (200.0, 60.0)], "G4 2.2 L", 392, 2_286),
@@ -210,17 +190,17 @@ test "a swipe makes one step when it's let go, the way that it set off" {
     ([(-7.0, 8.0), (0.0, 0.0)], "G4 2.2 L", 392, 2_286),
   ] {
     before = labels(tab)
-    expect notes_during(() => press_and_move(tab, white, offsets)).is_empty()
+    expect notes_during(() => press_and_move(tab, button_of(:white), offsets)).is_empty()
     expect labels(tab) == before
     expect notes_during(() => tab.pointer_up()) == [hertz] and label_of(tab, :white) == label
-    expect tab.bounding_box(white) == stood and ledger(tab).on_ground == pooled - held
+    expect tab.bounding_box(button_of(:white)) == stood and ledger(tab).on_ground == pooled - held
   }
 
   // A drag that sets off sideways stays a drag.
-  press_and_move(tab, white, [(100.0, -5.0), (100.0, -200.0)])
+  press_and_move(tab, button_of(:white), [(100.0, -5.0), (100.0, -200.0)])
   expect notes_during(() => tab.pointer_up()).is_empty() and ledger(tab).on_ground == pooled - 2_286
-  expect tab.bounding_box(white).x.is_near(stood.x + 100.0, 12.0) and sloshes() == 0
-  tab.click(white)
+  expect tab.bounding_box(button_of(:white)).x.is_near(stood.x + 100.0, 12.0) and sloshes() == 0
+  tab.click(button_of(:white))
   expect label_of(tab, :white) == "D4 0.0 L" and ledger(tab).on_ground == pooled and sloshes() == 1
 }
 
@@ -228,27 +208,27 @@ test "fingers swipe without scrolling, side by side, and not if they're interrup
   set_time_limit(240s)
   tab = after_a_storm()
   tab.resize(844, 390)
-  stood = tab.bounding_box(white)
-  tab.press_in(white, "up")
-  tab.finger_down(white, 30.0, 20.0)
-  tab.finger_move(white, 35.0, -20.0)
+  stood = tab.bounding_box(button_of(:white))
+  press_key(tab, :white, "up")
+  tab.finger_down(button_of(:white), 30.0, 20.0)
+  tab.finger_move(button_of(:white), 35.0, -20.0)
   tab.finger_up()
-  expect label_of(tab, :white) == "G4 2.2 L" and tab.bounding_box(white) == stood
+  expect label_of(tab, :white) == "G4 2.2 L" and tab.bounding_box(button_of(:white)) == stood
 
   // One finger swipes white down and one swipes green up, while a third brushes white.
-  tab.finger_down(white, 30.0, 20.0)
-  tab.finger_down(green, 30.0, 20.0, finger: 2)
-  tab.finger_move(white, 30.0, 60.0)
-  tab.finger_move(green, 30.0, -20.0, finger: 2)
-  tab.finger_down(white, 50.0, 20.0, finger: 3)
+  tab.finger_down(button_of(:white), 30.0, 20.0)
+  tab.finger_down(button_of(:green), 30.0, 20.0, finger: 2)
+  tab.finger_move(button_of(:white), 30.0, 60.0)
+  tab.finger_move(button_of(:green), 30.0, -20.0, finger: 2)
+  tab.finger_down(button_of(:white), 50.0, 20.0, finger: 3)
   for finger in [3, 1, 2] { tab.finger_up(finger: finger) }
   expect labels(tab) == ["C3 0.0 L", "E3 0.0 L", "C4 1.4 L", "E4 1.1 L"]
 
-  tab.finger_down(white, 30.0, 20.0)
-  tab.finger_move(white, 30.0, -20.0)
+  tab.finger_down(button_of(:white), 30.0, 20.0)
+  tab.finger_move(button_of(:white), 30.0, -20.0)
   tab.cancel_touch()
   expect label_of(tab, :white) == "E4 1.1 L" and Output.start.calls.is_empty()
-  tab.tap(white)
+  tab.tap(button_of(:white))
   expect label_of(tab, :white) == "D4 0.0 L"
 }
 
@@ -256,8 +236,8 @@ test "a slow swipe down saves a full bucket whose wait ran out in the hand" {
   set_time_limit(240s)
   tab = after_a_storm()
   tab.click("Buckets tip when full")
-  press_times(tab, green, "up", 7)
-  press_and_move(tab, green, [(0.0, 40.0)])
+  press_key(tab, :green, "up", times: 7)
+  press_and_move(tab, button_of(:green), [(0.0, 40.0)])
   wait(4s)
   tab.pointer_up()
   wait(4s)
@@ -284,16 +264,16 @@ fn expect_line_beside_label(tab: BrowserTab) {
     expect not has_line(tab, words.x + words.width / 2.0, words)
   }
 
-  pail = tab.bounding_box(red)
+  pail = tab.bounding_box(button_of(:red))
   expect has_line(tab, pail.x + 0.22 * pail.width, pail)
 }
 
 test "at any level, the water line shows beside a bucket's note and amount, and not through them" {
   set_time_limit(240s)
   tab = after_a_storm()
-  if each(false, true) { carry(tab, red, 0.0) }
+  if each(false, true) { carry(tab, :red, 0.0) }
   for _ in 0..6 {
-    tab.press_in(red, "up")
+    press_key(tab, :red, "up")
     expect_line_beside_label(tab)
   }
 }
@@ -301,64 +281,58 @@ test "at any level, the water line shows beside a bucket's note and amount, and 
 test "no line crosses the label of a red bucket that the rain has filled to 4.2 L" {
   set_time_limit(240s)
   tab = open()
-  carry(tab, green, 1020.0)
-  carry(tab, red, 760.0)
-  for rope in ["Back left rope", "Back right rope"] { tab.type(rope, "100") }
+  carry(tab, :green, 1020.0)
+  carry(tab, :red, 760.0)
+  raise_the_back(tab)
   tab.set_frame_rate(20)
   expect becomes_true(20s, () => label_of(tab, :red) == "D3 4.2 L")
 
   // It waits in a dry corner until the awning has stopped dripping.
-  carry(tab, red, 0.0)
+  carry(tab, :red, 0.0)
   tab.set_frame_rate(5)
-  for weather in ["Rain", "Wind"] { tab.type(weather, "0") }
-  haul_all(tab, "0")
+  set_weather(tab, rain: 0, wind: 0)
+  haul_all(tab, 0)
   wait(8s)
   for x in [0.0, 1279.0, 400.0] {
-    carry(tab, red, x)
+    carry(tab, :red, x)
     expect_line_beside_label(tab)
     expect label_of(tab, :red) == "D3 4.2 L"
   }
 }
 
-// Presses the mouse at a point of the picture, moves it this far, and lets go.
-fn press_at(tab: BrowserTab, x: F64, y: F64, rightward: F64 = 0.0, upward: F64 = 0.0) {
-  tab.point_at(css(".scene"), x, y)
-  tab.pointer_down()
-  tab.point_at(css(".scene"), x + rightward, y - upward)
-  tab.pointer_up()
-}
-
 test "a swipe, a click and a drag in a bucket's mouth leave the one behind it alone" {
   set_time_limit(240s)
   tab = after_a_storm()
-  for bucket in [white, red] { carry(tab, bucket, 0.0) }
-  press_times(tab, white, "up", 2)
-  press_times(tab, red, "up", 5)
+  for bucket in [Bucket.white, :red] { carry(tab, bucket, 0.0) }
+  press_key(tab, :white, "up", times: 2)
+  press_key(tab, :red, "up", times: 5)
   wait(1s)
-  (stood, behind, pooled) = (tab.bounding_box(white), tab.bounding_box(red), ledger(tab).on_ground)
-  press_at(tab, 91.0, 506.0, upward: 40.0)
+  (stood, behind, pooled) =
+    (tab.bounding_box(button_of(:white)), tab.bounding_box(button_of(:red)), ledger(tab).on_ground)
+  mouth = (91.0, 506.0)
+  stroke(tab, css(".scene"), [(0.0, -40.0)], from: mouth)
   expect label_of(tab, :white) == "A4 3.4 L" and ledger(tab).on_ground == pooled - 1_143
-  press_at(tab, 91.0, 506.0)
+  stroke(tab, css(".scene"), [], from: mouth)
   expect label_of(tab, :white) == "D4 0.0 L"
 
   // It's in the middle of its tip.
   wait(400ms)
-  press_at(tab, 91.0, 506.0, rightward: 300.0)
-  expect tab.bounding_box(white).x.is_near(stood.x + 300.0, 30.0)
-  expect tab.bounding_box(red) == behind and ledger(tab).in_buckets == 11_429
+  stroke(tab, css(".scene"), [(300.0, 0.0)], from: mouth)
+  expect tab.bounding_box(button_of(:white)).x.is_near(stood.x + 300.0, 30.0)
+  expect tab.bounding_box(button_of(:red)) == behind and ledger(tab).in_buckets == 11_429
 }
 
 test "a swipe from a bucket's mouth tunes it, by mouse or by finger, and doesn't scroll" {
   set_time_limit(240s)
   tab = after_a_storm()
   wait(1s)
-  press_at(tab, 762.0, 475.0, upward: 40.0)
+  stroke(tab, css(".scene"), [(0.0, -40.0)], from: (762.0, 475.0))
   expect label_of(tab, :green) == "C4 1.4 L" and ledger(tab).in_buckets == 1_429
   for (width, height) in [(390, 800), (844, 390)] {
-    tab.press_in(green, "down")
+    press_key(tab, :green, "down")
     tab.resize(width, height)
     wait(200ms)
-    box = tab.bounding_box(green)
+    box = tab.bounding_box(button_of(:green))
     (x, y) = (box.x + box.width / 2.0, box.y - 0.06 * box.height)
     tab.finger_down(css(".scene"), x, y)
     tab.finger_move(css(".scene"), x, y - 40.0)
@@ -389,12 +363,12 @@ test "the labels of four buckets along one side can all be read, on a phone too"
   tab = after_a_storm()
   wait(1s)
   x = each(0.0, 1279.0)
-  for bucket in [white, red, yellow, green] {
+  for bucket in [Bucket.white, :red, :yellow, :green] {
     carry(tab, bucket, x)
-    press_times(tab, bucket, "up", 3)
+    press_key(tab, bucket, "up", times: 3)
   }
 
   expect_labels_apart(tab, ["G3 6.8 L", "C4 5.1 L", "E4 4.2 L", "A4 3.4 L"])
-  for bucket in [white, red, yellow, green] { press_times(tab, bucket, "up", 4) }
+  for bucket in [Bucket.white, :red, :yellow, :green] { press_key(tab, bucket, "up", times: 4) }
   expect_labels_apart(tab, ["E4 Full", "A4 Full", "D5 Full", "G5 Full"])
 }

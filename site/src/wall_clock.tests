@@ -1,6 +1,7 @@
 import test_tabs { css, wait }
 import ./output { Output }
 import ./testing { open }
+import ./testing/handling { raise_the_back, set_weather }
 import ./testing/hearing { SilentOutput, heard_rain, is_raindrop }
 import ./testing/reading { is_all_off, ledger, rain_word, time_left }
 
@@ -22,7 +23,7 @@ fn sleep_for(time: Duration) {
 test "the rain dies away while its handle stays put, and can be brought back" {
   set_time_limit(120s)
   tab = open()
-  for (slider, value) in [("Rain", "80"), ("Wind", "0")] { tab.type(slider, value) }
+  set_weather(tab, rain: 80, wind: 0)
   tab.click("Listen")
   tab.type("Rain ends in", "15 minutes")
   for (time, left, rain, word) in [
@@ -50,7 +51,7 @@ test "the countdown goes on while the device sleeps, and no rain is made up" {
   set_time_limit(120s)
   tab = open()
   for control in ["Listen", "Passing showers", "Buckets tip when full"] { tab.click(control) }
-  for rope in ["Back left rope", "Back right rope"] { tab.type(rope, "100") }
+  raise_the_back(tab)
   tab.type("Rain ends in", "15 minutes")
 
   // This puts the frames out of step with the times when the figures are usually copied.
