@@ -1,9 +1,9 @@
 import test_tabs { BrowserTab, becomes_true, css, open_tab, wait }
 import ./output { Output }
 import ./rules/buckets { Bucket }
-import ./testing { open }
 import ./testing/handling { button_of }
 import ./testing/hearing { SilentOutput }
+import ./testing/opening { open }
 import ./testing/reading { ledger }
 
 with test_tabs, Output = SilentOutput {}

@@ -1,8 +1,8 @@
 import test_tabs { BrowserTab, css, wait }
 import ./output { Output }
 import ./rules/shelter { Shelter }
-import ./testing { open }
 import ./testing/hearing { SilentOutput }
+import ./testing/opening { open }
 
 with test_tabs, Output = SilentOutput {}
 

@@ -1,28 +1,10 @@
-import test_tabs { BrowserTab, TestColor, becomes_true, css, wait }
-import ./testing { open }
-import ./testing/handling { button_of, carry, press_key, raise_the_back, stroke }
+import test_tabs { BrowserTab, TestColor, css, wait }
+import ./testing/handling { button_of, carry, press_key, stroke }
+import ./testing/looking { is_wet_at, middle_of, mouth_level, painted_at }
+import ./testing/opening { open, with_all_full, with_water }
 import ./testing/reading { label_of }
 
 with test_tabs
-
-fn middle_of(tab: BrowserTab, bucket: Bucket) -> F64 {
-  box = tab.bounding_box(button_of(bucket))
-  box.x + box.width / 2.0
-}
-
-// Whether the green bucket is painted in its deeper, wet green at this share of its height.
-pub fn is_wet_at(tab: BrowserTab, share: F64) -> Bool {
-  box = tab.bounding_box(button_of(:green))
-  color = tab.color_at(css("#picture"), box.x + 0.4 * box.width, box.y + (1.0 - share) * box.height)
-  Int(color.g) > 4 * Int(color.r)
-}
-
-fn with_water() -> BrowserTab {
-  tab = open()
-  raise_the_back(tab)
-  wait(6s)
-  tab
-}
 
 test "a bucket shows its note and its level, and a click tips it out" {
   tab = with_water()
@@ -114,14 +96,6 @@ test "a click on a bucket doesn't tip out the one that's behind it" {
   expect label_of(tab, :red) == "C3 0.0 L" and not label_of(tab, :green).starts_with("A3")
 }
 
-// Which of the red and the green bucket is painted at a point, if they're empty.
-fn painted_at(tab: BrowserTab, x: F64, y: F64) -> Bucket? {
-  color = tab.color_at(css("#picture"), x, y)
-  if color.a < 255 { return none }
-  if Int(color.r) > 2 * Int(color.g) { return :red }
-  if color.g > color.r and color.g > color.b { :green } else { none }
-}
-
 test "wherever a bucket shows, it takes the pointer, and its label is on it or flies from it" {
   set_time_limit(120s)
   (near, far) = each((Bucket.red, Bucket.green), (Bucket.green, Bucket.red))
@@ -137,7 +111,7 @@ test "wherever a bucket shows, it takes the pointer, and its label is on it or f
     if bucket == far and tab.count(css(".flag")) == 1 {
       flag = tab.bounding_box(css("#bucket-{bucket.name}.flag"))
       pole = if flag.x < 640.0 { flag.x + 1.0 } else { flag.x + flag.width - 1.0 }
-      expect painted_at(tab, pole, box.y - 0.06 * box.height) == bucket
+      expect painted_at(tab, pole, mouth_level(box)) == bucket
     } else {
       expect painted_at(tab, words.x + words.width / 2.0, words.y + words.height / 2.0) == bucket
     }
@@ -193,7 +167,7 @@ fn mouth_of(tab: BrowserTab, bucket: Bucket) -> List<TestColor> {
   wait(1s)
   box = tab.bounding_box(button_of(bucket))
   [0.2, 0.35, 0.5, 0.65, 0.8].map(share => {
-    tab.color_at(css("#picture"), box.x + share * box.width, box.y - 0.06 * box.height)
+    tab.color_at(css("#picture"), box.x + share * box.width, mouth_level(box))
   })
 }
 
@@ -202,22 +176,7 @@ test "a tall bucket behind a short one isn't painted in its mouth" {
   for bucket in [Bucket.green, :red] { carry(tab, bucket, 0.0) }
   wait(400ms)
   box = tab.bounding_box(button_of(:green))
-  expect painted_at(tab, box.x + 0.7 * box.width, box.y - 0.06 * box.height) == :green
-}
-
-// Red and white take their turn under the two streams of a downpour, which goes on.
-pub fn with_all_full() -> BrowserTab {
-  tab = open()
-  tab.type("Rain", "100")
-  expect becomes_true(1m, () => tab.count(css("small", text: "Full")) == 2)
-  for (full, aside, empty) in [(Bucket.yellow, 650.0, Bucket.red), (:green, 1020.0, :white)] {
-    under_stream = middle_of(tab, full)
-    carry(tab, full, aside)
-    carry(tab, empty, under_stream)
-  }
-
-  expect becomes_true(2m, () => tab.count(css("small", text: "Full")) == 4)
-  tab
+  expect painted_at(tab, box.x + 0.7 * box.width, mouth_level(box)) == :green
 }
 
 test "a full bucket keeps its color" {

@@ -1,12 +1,11 @@
 import test_tabs { BrowserTab, becomes_true, wait }
 import ./audio/listening { peak_of, rate, record }
 import ./audio/synth { Synth }
-import ./bucket_control { with_all_full }
 import ./output { Output }
 import ./rules/water { Tally }
-import ./testing { open }
 import ./testing/handling { button_of, press_and_move, set_weather }
 import ./testing/hearing { SilentOutput, heard_rain, is_glug, sloshes }
+import ./testing/opening { open, with_all_full, with_two_full }
 import ./testing/reading { drop_counts, is_all_off, label_of, labels, ledger, rain_word, time_left }
 
 with test_tabs, Output = SilentOutput {}
@@ -50,22 +49,6 @@ test "showers pass in a background tab that has no sound" {
 
 fn yellow_and_green(tab: BrowserTab) -> List<Text> {
   [label_of(tab, :yellow), label_of(tab, :green)]
-}
-
-// The rain has stopped, nothing is dripping, and only the yellow and green buckets are full.
-fn with_two_full() -> BrowserTab {
-  tab = open()
-
-  // A small picture is quicker to paint.
-  tab.resize(280, 200)
-  set_weather(tab, rain: 100, wind: 0)
-  expect becomes_true(1m, () => yellow_and_green(tab) == ["A4 Full", "D5 Full"])
-  tab.type("Rain", "0")
-
-  // The last drips are ten seconds apart.
-  wait(1m)
-  tab.resize(1280, 800)
-  tab
 }
 
 test "full buckets tip after three seconds, and slosh only if the sound is on" {

@@ -1,7 +1,7 @@
-import test_tabs { BrowserTab, css, wait }
+import test_tabs { css, wait }
 import ./rules/buckets { Bucket }
-import ./testing { open }
 import ./testing/handling { button_of, haul_all, raise_the_back, set_weather }
+import ./testing/opening { open, stop_the_drips }
 import ./testing/reading { drop_counts, ledger }
 
 with test_tabs
@@ -22,14 +22,6 @@ test "the ledger adds up through a downpour" {
   expect tab.texts(css(".ledger div"))[1] == "In the buckets 0.000 L"
 }
 
-fn wait_for_drips_to_stop(tab: BrowserTab) {
-  loop {
-    before = ledger(tab)
-    wait(2s)
-    if ledger(tab) == before { return }
-  }
-}
-
 test "tipping out a bucket moves just its water to the ground" {
   set_time_limit(120s)
   tab = open()
@@ -37,7 +29,8 @@ test "tipping out a bucket moves just its water to the ground" {
   raise_the_back(tab)
   wait(1s)
   fallen = ledger(tab).fallen
-  wait_for_drips_to_stop(tab)
+  wait(5s)
+  stop_the_drips(tab)
   before = ledger(tab)
   label = tab.texts(css("#bucket-green small"))[0]
   tab.click(button_of(:green))

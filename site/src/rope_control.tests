@@ -1,5 +1,5 @@
 import test_tabs { BrowserTab, css, wait }
-import ./testing { open }
+import ./testing/opening { open }
 
 with test_tabs
 

@@ -1,7 +1,7 @@
 import test_tabs { css, wait }
-import ./testing { open }
 import ./testing/handling { haul_all, set_weather }
 import ./testing/hearing { SilentOutput, cues_during, is_raindrop, sounds_during }
+import ./testing/opening { open }
 
 with test_tabs, Output = SilentOutput {}
 

@@ -1,36 +1,14 @@
 import test_tabs { BoundingBox, BrowserTab, becomes_true, css, role, wait }
-import ./bucket_control { is_wet_at }
 import ./output { Output }
 import ./rules/buckets { Bucket }
 import ./rules/water { Tally }
-import ./testing { open }
-import ./testing/handling {
-  button_of, carry, haul_all, press_and_move, press_key, raise_the_back, set_weather, stroke,
-}
+import ./testing/handling { button_of, carry, press_and_move, press_key, raise_the_back, stroke }
 import ./testing/hearing { SilentOutput, notes_during, sloshes }
+import ./testing/looking { is_wet_at, mouth_level }
+import ./testing/opening { after_a_storm, open, stop_the_drips }
 import ./testing/reading { label_of, labels, ledger }
 
 with test_tabs, Output = SilentOutput {}
-
-// The rain has stopped, nothing is dripping, the buckets are empty and the ground has over 50 L.
-fn after_a_storm() -> BrowserTab {
-  tab = open()
-
-  // A small picture is quicker to paint.
-  tab.resize(280, 200)
-  set_weather(tab, rain: 100, wind: 0)
-  haul_all(tab, 100)
-  expect becomes_true(1m, () => ledger(tab).in_buckets + ledger(tab).on_ground > 50_000)
-  tab.type("Rain", "0")
-
-  // Taut cloth drips for minutes, but slack cloth keeps what's left after five seconds.
-  haul_all(tab, 0)
-  wait(8s)
-  tab.resize(1280, 800)
-  for bucket in Bucket.all { tab.click(button_of(bucket)) }
-
-  tab
-}
 
 test "the arrow keys take a bucket up and down its scale, and each press rings it once" {
   set_time_limit(240s)
@@ -290,9 +268,7 @@ test "no line crosses the label of a red bucket that the rain has filled to 4.2 
   // It waits in a dry corner until the awning has stopped dripping.
   carry(tab, :red, 0.0)
   tab.set_frame_rate(5)
-  set_weather(tab, rain: 0, wind: 0)
-  haul_all(tab, 0)
-  wait(8s)
+  stop_the_drips(tab)
   for x in [0.0, 1279.0, 400.0] {
     carry(tab, :red, x)
     expect_line_beside_label(tab)
@@ -333,7 +309,7 @@ test "a swipe from a bucket's mouth tunes it, by mouse or by finger, and doesn't
     tab.resize(width, height)
     wait(200ms)
     box = tab.bounding_box(button_of(:green))
-    (x, y) = (box.x + box.width / 2.0, box.y - 0.06 * box.height)
+    (x, y) = (box.x + box.width / 2.0, mouth_level(box))
     tab.finger_down(css(".scene"), x, y)
     tab.finger_move(css(".scene"), x, y - 40.0)
     tab.finger_up()

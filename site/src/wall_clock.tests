@@ -1,8 +1,8 @@
 import test_tabs { css, wait }
 import ./output { Output }
-import ./testing { open }
 import ./testing/handling { raise_the_back, set_weather }
 import ./testing/hearing { SilentOutput, heard_rain, is_raindrop }
+import ./testing/opening { open }
 import ./testing/reading { is_all_off, ledger, rain_word, time_left }
 
 with test_tabs, Output = SilentOutput {}, WallClock = StoppedClock {}
