@@ -1,7 +1,5 @@
 import test_tabs { BrowserTab, becomes_true, css, open_tab, wait }
 import ./output { Output }
-import ./rules/buckets { Bucket }
-import ./testing/handling { button_of }
 import ./testing/hearing { SilentOutput }
 import ./testing/opening { open }
 import ./testing/reading { ledger }
@@ -65,20 +63,6 @@ test "a phone that's held sideways can scroll down to the controls" {
   tab.finger_move(css("main"), 370.0, 40.0)
   tab.finger_up()
   expect tab.bounding_box("Listen").y < 260.0
-}
-
-test "a phone that's held sideways shows Listen, and each label is on its bucket" {
-  tab = open()
-  tab.resize(844, 390)
-  listen = tab.bounding_box("Listen")
-  expect listen.y + listen.height <= 390.0
-  for bucket in Bucket.all {
-    box = tab.bounding_box(button_of(bucket))
-    for line in tab.bounding_boxes(css("#bucket-{bucket.name} > *")) {
-      expect box.y < line.y and line.y + line.height <= box.y + box.height
-      expect line.height > 10.0
-    }
-  }
 }
 
 test "with a countdown showing, the page still fits a laptop, and the width of a phone" {

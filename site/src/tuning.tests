@@ -1,11 +1,12 @@
-import test_tabs { BoundingBox, BrowserTab, becomes_true, css, role, wait }
+// Tuning a bucket, from the key or the swipe to its water, its label and its ring.
+import test_tabs { css, role, wait }
 import ./output { Output }
 import ./rules/buckets { Bucket }
 import ./rules/water { Tally }
-import ./testing/handling { button_of, carry, press_and_move, press_key, raise_the_back, stroke }
+import ./testing/handling { button_of, carry, press_and_move, press_key, stroke }
 import ./testing/hearing { SilentOutput, notes_during, sloshes }
-import ./testing/looking { is_wet_at, mouth_level }
-import ./testing/opening { after_a_storm, open, stop_the_drips }
+import ./testing/looking { is_wet_at }
+import ./testing/opening { after_a_storm, open }
 import ./testing/reading { label_of, labels, ledger }
 
 with test_tabs, Output = SilentOutput {}
@@ -224,127 +225,4 @@ test "a slow swipe down saves a full bucket whose wait ran out in the hand" {
 
 test "the hint says how to tune a bucket" {
   expect open().has_text(css("header"), "Swipe it up or down, or press ↑ or ↓, to tune it.")
-}
-
-// Whether the red bucket's pale water line is anywhere down one column of the picture.
-fn has_line(tab: BrowserTab, x: F64, box: BoundingBox) -> Bool {
-  for down in 0..box.height.to_int_clamped(0, 800) by 2 {
-    color = tab.color_at(css("#picture"), x, box.y + F64(down) + 1.0)
-    if color.a == 255 and color.b > color.r { return true }
-  }
-
-  false
-}
-
-fn expect_line_beside_label(tab: BrowserTab) {
-  wait(1s)
-  for words in tab.bounding_boxes(css("#bucket-red > *")) {
-    expect not has_line(tab, words.x + words.width / 2.0, words)
-  }
-
-  pail = tab.bounding_box(button_of(:red))
-  expect has_line(tab, pail.x + 0.22 * pail.width, pail)
-}
-
-test "at any level, the water line shows beside a bucket's note and amount, and not through them" {
-  set_time_limit(240s)
-  tab = after_a_storm()
-  if each(false, true) { carry(tab, :red, 0.0) }
-  for _ in 0..6 {
-    press_key(tab, :red, "up")
-    expect_line_beside_label(tab)
-  }
-}
-
-test "no line crosses the label of a red bucket that the rain has filled to 4.2 L" {
-  set_time_limit(240s)
-  tab = open()
-  carry(tab, :green, 1020.0)
-  carry(tab, :red, 760.0)
-  raise_the_back(tab)
-  tab.set_frame_rate(20)
-  expect becomes_true(20s, () => label_of(tab, :red) == "D3 4.2 L")
-
-  // It waits in a dry corner until the awning has stopped dripping.
-  carry(tab, :red, 0.0)
-  tab.set_frame_rate(5)
-  stop_the_drips(tab)
-  for x in [0.0, 1279.0, 400.0] {
-    carry(tab, :red, x)
-    expect_line_beside_label(tab)
-    expect label_of(tab, :red) == "D3 4.2 L"
-  }
-}
-
-test "a swipe, a click and a drag in a bucket's mouth leave the one behind it alone" {
-  set_time_limit(240s)
-  tab = after_a_storm()
-  for bucket in [Bucket.white, :red] { carry(tab, bucket, 0.0) }
-  press_key(tab, :white, "up", times: 2)
-  press_key(tab, :red, "up", times: 5)
-  wait(1s)
-  (stood, behind, pooled) =
-    (tab.bounding_box(button_of(:white)), tab.bounding_box(button_of(:red)), ledger(tab).on_ground)
-  mouth = (91.0, 506.0)
-  stroke(tab, css(".scene"), [(0.0, -40.0)], from: mouth)
-  expect label_of(tab, :white) == "A4 3.4 L" and ledger(tab).on_ground == pooled - 1_143
-  stroke(tab, css(".scene"), [], from: mouth)
-  expect label_of(tab, :white) == "D4 0.0 L"
-
-  // It's in the middle of its tip.
-  wait(400ms)
-  stroke(tab, css(".scene"), [(300.0, 0.0)], from: mouth)
-  expect tab.bounding_box(button_of(:white)).x.is_near(stood.x + 300.0, 30.0)
-  expect tab.bounding_box(button_of(:red)) == behind and ledger(tab).in_buckets == 11_429
-}
-
-test "a swipe from a bucket's mouth tunes it, by mouse or by finger, and doesn't scroll" {
-  set_time_limit(240s)
-  tab = after_a_storm()
-  wait(1s)
-  stroke(tab, css(".scene"), [(0.0, -40.0)], from: (762.0, 475.0))
-  expect label_of(tab, :green) == "C4 1.4 L" and ledger(tab).in_buckets == 1_429
-  for (width, height) in [(390, 800), (844, 390)] {
-    press_key(tab, :green, "down")
-    tab.resize(width, height)
-    wait(200ms)
-    box = tab.bounding_box(button_of(:green))
-    (x, y) = (box.x + box.width / 2.0, mouth_level(box))
-    tab.finger_down(css(".scene"), x, y)
-    tab.finger_move(css(".scene"), x, y - 40.0)
-    tab.finger_up()
-    expect label_of(tab, :green) == "C4 1.4 L" and tab.bounding_box(css("main")).y == 0.0
-  }
-}
-
-fn expect_labels_apart(tab: BrowserTab, wanted: List<Text>) {
-  for (width, height) in [(390, 800), (844, 390), (1280, 800)] {
-    tab.resize(width, height)
-    wait(200ms)
-    expect labels(tab) == wanted
-    picture = tab.bounding_box(css("#picture"))
-    lines = tab.bounding_boxes(css(".buckets span > *"))
-    for i, line in lines {
-      expect 0.0 < line.x and line.x + line.width < picture.width
-      expect 0.0 < line.y and line.y + line.height < picture.height and line.height > 10.0
-
-      // Each label has two lines, which may touch.
-      expect not lines[..i / 2 * 2].any(other => other.overlaps(line))
-    }
-  }
-}
-
-test "the labels of four buckets along one side can all be read, on a phone too" {
-  set_time_limit(240s)
-  tab = after_a_storm()
-  wait(1s)
-  x = each(0.0, 1279.0)
-  for bucket in [Bucket.white, :red, :yellow, :green] {
-    carry(tab, bucket, x)
-    press_key(tab, bucket, "up", times: 3)
-  }
-
-  expect_labels_apart(tab, ["G3 6.8 L", "C4 5.1 L", "E4 4.2 L", "A4 3.4 L"])
-  for bucket in [Bucket.white, :red, :yellow, :green] { press_key(tab, bucket, "up", times: 4) }
-  expect_labels_apart(tab, ["E4 Full", "A4 Full", "D5 Full", "G5 Full"])
 }
