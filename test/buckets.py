@@ -15,13 +15,13 @@ def crowd(page, draw):
     ends = draw.choice([["Left"] * 4, ["Right"] * 4, draw.choices(["Left", "Right"], k=4)])
     places = list(zip(draw.sample(NAMES, 4), ends))
     for name, end in places:
-        press(page, name, end, 104)
+        press_arrow(page, name, end, 104)
     for name, end in reversed(places):
-        press(page, name, "Right" if end == "Left" else "Left", draw.choice([0, 0, draw.randint(1, 16)]))
+        press_arrow(page, name, "Right" if end == "Left" else "Left", draw.choice([0, 0, draw.randint(1, 16)]))
 
 
-def press(page, name, arrow, times):
-    page.tab.evaluate(f"buckets.press('{name}', 'Arrow{arrow}', {times})")
+def press_arrow(page, name, arrow, times):
+    page.tab.evaluate(f"buckets.pressKey('{name}', 'Arrow{arrow}', {times})")
 
 
 def expect_none(page, faults, when):
@@ -31,7 +31,7 @@ def expect_none(page, faults, when):
 
 
 def stop_in_a_tip(page, name, seconds):
-    press(page, name, "Up", 1)
+    press_arrow(page, name, "Up", 1)
     page.tab.evaluate(f"buckets.tip('{name}')")
     time.sleep(seconds)
     page.set_still(True)

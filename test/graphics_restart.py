@@ -18,14 +18,14 @@ def restart_graphics(page):
 def carry_on_after_restarts(page, ratio):
     page.resize(1280, 800, ratio)
     for _ in range(2):
-        fallen = page.ledger()[3]
+        fallen = page.ledger().fallen
         restart_graphics(page)
         points = [(640, 420), (200, 110), (1080, 110), (735, 510)]
         street, *cloth, bucket = page.colors_at([(x * ratio, y * ratio) for x, y in points])
         assert street[2] > 50, f"the street is {street}"
         assert all(red > blue for red, _, blue in cloth), f"the awning's ends are {cloth}"
         assert bucket[1] > 1.2 * max(bucket[0], bucket[2]), f"the green bucket is {bucket}"
-        wait_until("the rain goes on", lambda: page.ledger()[3] > fallen)
+        wait_until("the rain goes on", lambda: page.ledger().fallen > fallen)
 
 
 def look_the_same_after_restarts(page, width, height, ratio):

@@ -56,7 +56,7 @@ def see_every_mark(page):
 with chromium.open_tab() as tab:
     page = WatchedPage(tab)
     page.resize(1280, 800)
-    page.press("Listen")
+    page.press_listen()
 
     # The meter moves only as the sound is fed, so it stops with the rest.
     def stops_with_every_bar_begun():

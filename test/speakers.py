@@ -14,14 +14,14 @@ ON_CLOTH = {"x": 380, "y": 70}
 
 def listen_and_mute(page):
     expect_for(1, "it's silent at first", page.is_silent)
-    page.press("Listen")
+    page.press_listen()
     wait_until("the rain is heard", page.is_heard)
     wait_until("it's in stereo", page.is_in_stereo)
     wait_until("the meter moves", lambda: page.meter() > 10)
-    page.press("Mute")
+    page.press_mute()
     wait_until("Mute silences it", page.is_silent)
     expect_for(1, "it stays silent", lambda: page.is_silent() and page.meter() == 0)
-    page.press("Listen")
+    page.press_listen()
     wait_until("the rain is heard again", page.is_heard)
 
 
@@ -38,8 +38,8 @@ def stand_in_a_downpour(page):
 
     # Each Listen makes a synthesizer, and any that was left playing would add to the level.
     for pause in [0, 0.01, 0.03, 0.1, 0.3]:
-        page.press("Mute")
-        page.press("Listen")
+        page.press_mute()
+        page.press_listen()
         time.sleep(pause)
 
     wait_until("a downpour is loud", lambda: max(page.peaks()) > 0.3)
@@ -60,10 +60,10 @@ def sleep_through_the_end(page):
     # The ledger catches up within a fifth of a second of the page's time, which is 12 frames.
     for _ in range(15):
         page.tab.evaluate("new Promise(requestAnimationFrame)")
-    fallen = page.ledger()[3]
+    fallen = page.ledger().fallen
     page.slide("Volume", 100)
     wait_until("the awning is still heard to drip", page.is_heard)
-    expect_for(1, "no more rain falls", lambda: page.ledger()[3] == fallen)
+    expect_for(1, "no more rain falls", lambda: page.ledger().fallen == fallen)
 
 
 def begin_with_a_poke():
@@ -110,7 +110,7 @@ def is_quiet_after(hold_up):
 
 
 def a_phone_call(page):
-    page.press("Listen")
+    page.press_listen()
 
     # Even with nothing to play, its samples aren't quite 0.
     wait_until("the synthesizer is running", lambda: not page.is_silent())
@@ -119,7 +119,7 @@ def a_phone_call(page):
 
 def a_slow_download(page):
     page.tab.evaluate("wiretap.hold()")
-    page.press("Listen")
+    page.press_listen()
 
 
 def come_back_from_a_hold_up():
@@ -127,11 +127,11 @@ def come_back_from_a_hold_up():
         wait_until(f"nothing is saved up during {hold_up.__name__}", lambda: is_quiet_after(hold_up))
 
 
-def tune_the_buckets(sample_rate):
+def hear_the_shown_notes(sample_rate):
     with chromium.open_tab() as tab:
         page = Page(tab)
         tab.evaluate(f"wiretap.sampleRate = {sample_rate}")
-        page.press("Listen")
+        page.press_listen()
         for slider in ["Rain", "Back left rope", "Back right rope"]:
             page.slide(slider, 100)
 
@@ -156,4 +156,4 @@ with chromium.open_tab() as tab:
 begin_with_a_poke()
 come_back_from_a_hold_up()
 for rate in [44_100, 48_000]:
-    tune_the_buckets(rate)
+    hear_the_shown_notes(rate)

@@ -103,9 +103,9 @@
     return getComputedStyle(label).backgroundColor === `rgb(${paints[name].join(", ")})` && end.includes(name);
   }
 
-  function press(name, key, times) {
+  function pressKey(name, key, times) {
     for (let i = 0; i < times; i++) buttonOf(name).dispatchEvent(new KeyboardEvent("keydown", { key, bubbles: true }));
   }
 
-  window.buckets = { press, tip: name => buttonOf(name).click(), wrongPresses, wrongLabels };
+  window.buckets = { pressKey, tip: name => buttonOf(name).click(), wrongPresses, wrongLabels };
 })();

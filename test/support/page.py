@@ -1,4 +1,5 @@
 """Works the built page's controls, and listens to it."""
+import collections
 import os
 import pathlib
 import time
@@ -14,6 +15,8 @@ LIMIT = 0.451
 PATIENCE_SECONDS = 30
 
 ROPES = ["Back left rope", "Back right rope", "Front left rope", "Front right rope"]
+
+Ledger = collections.namedtuple("Ledger", "on_awning in_buckets on_ground fallen")
 
 
 def wait_until(what, condition):
@@ -50,7 +53,13 @@ class Page:
         size = {"width": width, "height": height, "deviceScaleFactor": pixel_ratio}
         self.tab.call("Emulation.setDeviceMetricsOverride", mobile=False, **size)
 
-    def press(self, label):
+    def press_listen(self):
+        self._press_sound_button("Listen")
+
+    def press_mute(self):
+        self._press_sound_button("Mute")
+
+    def _press_sound_button(self, label):
         button = "document.querySelector('.switch button')"
         assert self.tab.evaluate(f"{button}.textContent") == label, f"there's no {label} button"
         self.tab.evaluate(f"{button}.click()", is_gesture=True)
@@ -110,7 +119,7 @@ class Page:
             self.slide(slider, 0)
         for rope in ROPES:
             self.slide(rope, 100)
-        wait_until("some water has run off", lambda: sum(self.ledger()[1:3]) > 3)
+        wait_until("some water has run off", lambda: self.ledger().in_buckets + self.ledger().on_ground > 3)
         for rope in ROPES:
             self.slide(rope, 0)
 
@@ -129,9 +138,9 @@ class Page:
         return int(self.tab.evaluate("document.querySelector('[role=meter]').ariaValueNow"))
 
     def ledger(self):
-        """The liters on the awning, in the buckets, on the ground and in all."""
+        """Where the rain is, in liters."""
         texts = "[...document.querySelectorAll('.ledger dd')].map(it => it.textContent)"
-        return [float(text.removesuffix(" L").replace(",", "")) for text in self.tab.evaluate(texts)]
+        return Ledger(*(float(text.removesuffix(" L").replace(",", "")) for text in self.tab.evaluate(texts)))
 
     def is_ringing_a_shown_note(self):
         notes = "[...document.querySelectorAll('.buckets b')].map(it => it.textContent)"

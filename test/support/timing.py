@@ -30,7 +30,7 @@ class TimedPage(Page):
         self.tab.evaluate(f"stopwatch.framesASecond = {frames_a_second}")
 
     def listen(self):
-        self.press("Listen")
+        self.press_listen()
         wait_until("the synthesizer is running", lambda: not self.is_silent())
 
     def press_down(self):
