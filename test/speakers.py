@@ -7,9 +7,7 @@ This one runs in real time, and so waits for each thing to happen, and not for a
 import time
 
 from support import chromium
-from support.page import AUDIBLE, LIMIT, Page, expect_for, wait_until
-
-ON_CLOTH = {"x": 380, "y": 70}
+from support.page import AUDIBLE, LIMIT, ON_CLOTH, Page, expect_for, wait_until
 
 
 def listen_and_mute(page):

@@ -2,7 +2,7 @@ import test_tabs { BrowserTab, becomes_true, css, open_tab, wait }
 import ./output { Output }
 import ./testing/hearing { SilentOutput }
 import ./testing/opening { open }
-import ./testing/reading { ledger }
+import ./testing/reading { drop_counts, ledger }
 
 with test_tabs, Output = SilentOutput {}
 
@@ -35,6 +35,32 @@ test "a pool spreads as the ground gets wetter" {
     expect becomes_true(1m, () => ledger(tab).on_ground >= 1_000 * liters)
     expect least <= pool_width(tab) <= most
   }
+}
+
+// How many of 400 points in the sky and the street have rain on them. They're between the back left
+// post and the awning, where no drip from the hem can be.
+fn street_rain(tab: BrowserTab) -> Int {
+  box = tab.bounding_box(css("#picture"))
+  colors = List.filled_by(400, i => {
+    (across, down) = (0.026 + 0.001 * F64(i % 25), 0.2 + 0.04 * F64(i / 25))
+    tab.color_at(css("#picture"), across * box.width, down * box.height)
+  })
+
+  colors.count(color => color.a > 0)
+}
+
+test "with reduced motion, no rain is painted in the street, but the awning's is still counted" {
+  set_time_limit(120s)
+  tab = open()
+  tab.set_reduced_motion(true)
+  tab.type("Rain", "100")
+  fallen = ledger(tab).fallen
+  wait(1s)
+  expect street_rain(tab) == 0
+  expect drop_counts(tab).sum() > 200 and ledger(tab).fallen > fallen + 1_000
+  tab.set_reduced_motion(false)
+  wait(200ms)
+  expect street_rain(tab) > 5
 }
 
 test "the street and the awning are painted again to fit a new window" {

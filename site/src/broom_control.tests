@@ -1,8 +1,10 @@
 import test_tabs { BrowserTab, css, wait }
 import ./output { Output }
 import ./rules/shelter { Shelter }
+import ./testing/handling { button_of }
 import ./testing/hearing { SilentOutput }
-import ./testing/opening { open }
+import ./testing/opening { after_a_storm, open }
+import ./testing/reading { label_of, ledger }
 
 with test_tabs, Output = SilentOutput {}
 
@@ -63,6 +65,22 @@ test "pressing on the street doesn't poke the awning" {
   tab.point_at("Broom", 640.0, 0.72 * tab.bounding_box("Broom").height)
   tab.pointer_down()
   expect caption(tab) == "Press and drag on the cloth to push it up"
+}
+
+test "a right click, or Space with Alt, Ctrl or Meta, moves no water and starts no sound" {
+  set_time_limit(240s)
+  tab = after_a_storm()
+  tab.press_in(button_of(:green), "up")
+  before = ledger(tab)
+  for target in ["Broom", button_of(:green)] { tab.right_click(target) }
+  for key in ["alt+space", "ctrl+space", "meta+space"] { tab.press_in("Broom", key) }
+  wait(1s)
+  expect ledger(tab) == before and label_of(tab, :green) == "C4 1.4 L"
+  expect caption(tab) == "Press and drag on the cloth to push it up"
+  expect tab.is_visible("Listen") and Output.start.calls.is_empty()
+  tab.press("space")
+  expect caption(tab).starts_with("At the broom")
+  expect tab.is_visible("Mute") and Output.start.calls.size == 1
 }
 
 test "the keys work the broom, and leaving with Space held lets it down" {

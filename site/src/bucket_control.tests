@@ -1,10 +1,12 @@
 import test_tabs { wait }
+import ./output { Output }
 import ./testing/handling { button_of, press_key, stroke }
-import ./testing/looking { is_wet_at, middle_of }
-import ./testing/opening { open, with_water }
-import ./testing/reading { label_of }
+import ./testing/hearing { SilentOutput, sloshes }
+import ./testing/looking { is_wet_at, middle_of, painted_at }
+import ./testing/opening { after_a_storm, open, with_water }
+import ./testing/reading { label_of, ledger }
 
-with test_tabs
+with test_tabs, Output = SilentOutput {}
 
 test "a bucket shows its note and its level, and a click tips it out" {
   tab = with_water()
@@ -15,6 +17,23 @@ test "a bucket shows its note and its level, and a click tips it out" {
   expect is_wet_at(tab, liters / 10.0 - 0.15) and not is_wet_at(tab, liters / 10.0 + 0.05)
   tab.click(button_of(:green))
   expect label_of(tab, :green) == "A3 0.0 L"
+}
+
+test "a click on an empty bucket doesn't swing it or slosh, and moves no water" {
+  set_time_limit(240s)
+  tab = after_a_storm()
+  wait(1s)
+  tab.click("Listen")
+  (before, box) = (ledger(tab), tab.bounding_box(button_of(:red)))
+  for is_empty in [true, false] {
+    if not is_empty { press_key(tab, :red, "up") }
+    tab.click(button_of(:red))
+
+    // A swing takes it away from its left side, and is at its furthest about now.
+    wait(400ms)
+    expect (painted_at(tab, box.x + 0.15 * box.width, box.y + 0.2 * box.height) == :red) == is_empty
+    expect sloshes() == (if is_empty { 0 } else { 1 }) and ledger(tab) == before
+  }
 }
 
 test "dragging a bucket carries its water along, and Enter still tips it out afterward" {

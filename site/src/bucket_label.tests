@@ -1,8 +1,9 @@
 import test_tabs { BoundingBox, BrowserTab, becomes_true, css, wait }
 import ./rules/buckets { Bucket }
-import ./testing/handling { button_of, carry, press_key, raise_the_back }
+import ./rules/water { Tally }
+import ./testing/handling { Offset, button_of, carry, press_key, raise_the_back, stroke }
 import ./testing/opening { after_a_storm, open, stop_the_drips }
-import ./testing/reading { label_of, labels }
+import ./testing/reading { label_of, labels, ledger }
 
 with test_tabs
 
@@ -50,6 +51,52 @@ test "a phone that's held sideways shows Listen, and each label is on its bucket
       expect line.height > 10.0
     }
   }
+}
+
+// From the top left corner of the flag to its middle.
+fn middle_of_flag(tab: BrowserTab, flag: Str) -> Offset {
+  box = tab.bounding_box(flag)
+  (box.width / 2.0, box.height / 2.0)
+}
+
+test "a swipe, a click and a drag on a flag work its own bucket, and no other" {
+  set_time_limit(240s)
+  tab = after_a_storm()
+  wait(1s)
+  in_front = tab.bounding_box(button_of(:yellow))
+  for bucket in [Bucket.white, :red, :yellow, :green] {
+    carry(tab, bucket, 0.0)
+    press_key(tab, bucket, "up", times: 3)
+  }
+
+  (flag, others) = (css("#bucket-yellow.flag"), [Bucket.red, :green, :white])
+  places = others.map(it => tab.bounding_box(button_of(it)))
+  before = ledger(tab)
+  expect tab.texts(flag) == ["C4 5.1 L"]
+  for (offsets, label, held) in [
+    ([(0.0, -40.0)], "D4 6.8 L", 6_858),
+    ([], "E3 0.0 L", 0),
+    ([(400.0, 0.0)], "E3 0.0 L", 0),
+  ] {
+    stroke(tab, flag, offsets, from: middle_of_flag(tab, flag))
+
+    // It held 5,143 mL, so the ground loses 1,715 mL and then gains 6,858.
+    moved = held - 5_143
+    expect ledger(tab) == Tally {
+      ..before,
+      in_buckets: before.in_buckets + moved,
+      on_ground: before.on_ground - moved,
+    }
+
+    expect labels(tab) == ["G3 6.8 L", label, "E4 4.2 L", "A4 3.4 L"]
+    expect others.map(it => tab.bounding_box(button_of(it))) == places
+  }
+
+  // Every bucket along the front stands as far down the picture as yellow did at first.
+  wait(1s)
+  (box, note) = (tab.bounding_box(button_of(:yellow)), tab.bounding_box(css("#bucket-yellow b")))
+  expect box.y == in_front.y and box.x > 400.0
+  expect tab.count(flag) == 0 and box.overlaps(note)
 }
 
 // Whether the red bucket's pale water line is anywhere down one column of the picture.

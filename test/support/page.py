@@ -16,6 +16,8 @@ PATIENCE_SECONDS = 30
 
 ROPES = ["Back left rope", "Back right rope", "Front left rope", "Front right rope"]
 
+ON_CLOTH = {"x": 380, "y": 70}
+
 Ledger = collections.namedtuple("Ledger", "on_awning in_buckets on_ground fallen")
 
 
@@ -70,6 +72,9 @@ class Page:
             slider.value = {value};
             slider.dispatchEvent(new Event('input', {{ bubbles: true }}));
         }}""")
+
+    def texts(self, selector):
+        return self.tab.evaluate(f"[...document.querySelectorAll('{selector}')].map(it => it.textContent)")
 
     def box_of(self, selector):
         return self.tab.evaluate(f"document.querySelector('{selector}').getBoundingClientRect().toJSON()")
@@ -139,13 +144,12 @@ class Page:
 
     def ledger(self):
         """Where the rain is, in liters."""
-        texts = "[...document.querySelectorAll('.ledger dd')].map(it => it.textContent)"
-        return Ledger(*(float(text.removesuffix(" L").replace(",", "")) for text in self.tab.evaluate(texts)))
+        texts = self.texts(".ledger dd")
+        return Ledger(*(float(text.removesuffix(" L").replace(",", "")) for text in texts))
 
     def is_ringing_a_shown_note(self):
-        notes = "[...document.querySelectorAll('.buckets b')].map(it => it.textContent)"
         pitch = self.tab.evaluate("wiretap.pitch()")
-        return any(abs(pitch / hertz_of(note) - 1) < 0.015 for note in self.tab.evaluate(notes))
+        return any(abs(pitch / hertz_of(note) - 1) < 0.015 for note in self.texts(".buckets b"))
 
     def peaks(self):
         """Each ear's latest peak. Whatever a step is listening for, they have to be safe."""
