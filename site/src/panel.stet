@@ -1,7 +1,7 @@
 // The controls and the figures below the picture.
 import icons { Icon }
 import ./audio/limiter { ceiling }
-import ./rules/ropes { Percent }
+import ./rules/numbers { Percent }
 import ./rules/weather { rain_name, wind_name }
 import ./evening_controls { EveningControls }
 import ./figures { DrummingFigures, Ledger }

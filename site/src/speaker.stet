@@ -2,7 +2,7 @@
 import ./audio/synth { Cue }
 import ./audio/voice { Sound }
 import ./output { Output }
-import ./rules/ropes { Percent }
+import ./rules/numbers { Percent }
 
 type Wish = undecided | listening | muted
 

@@ -5,14 +5,15 @@ import ./audio/voice { Sound }
 import ./rules/countdown { Countdown, Length }
 import ./rules/drumming { Drumming }
 import ./rules/evening { Evening }
+import ./rules/numbers { Percent }
+import ./rules/ticks { ticks_per_second }
 import ./rules/tone { Timbre }
 import ./rules/water { Tally }
 import ./speaker
 import ./picture/traces { Traces }
 import ./rules/buckets { Bucket, Direction, Spot }
-import ./rules/flow { ticks_per_second }
 import ./rules/grid { Place }
-import ./rules/ropes { Corner, Percent }
+import ./rules/ropes { Corner }
 import ./rules/shelter { Shelter }
 import ./wall_clock { WallClock }
 

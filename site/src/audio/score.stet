@@ -1,11 +1,10 @@
 // Turns what happens under the awning into sounds for the synthesizer.
 import random { Rng }
 import ../rules/buckets { Bucket, bucket_count, cell_above }
-import ../rules/flow { ticks_per_second }
 import ../rules/grid { Cell, place_of }
-import ../rules/numbers { mix }
-import ../rules/ropes { Percent }
+import ../rules/numbers { Percent, mix }
 import ../rules/shelter { Happenings, Impact, Shelter }
+import ../rules/ticks { ticks_per_second }
 import ../rules/tone { Tone, tone_for, tones_compare }
 import ../rules/water { Milliliters }
 import ../rules/weather { Drop, Weather }

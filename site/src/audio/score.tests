@@ -1,5 +1,6 @@
 import ../rules/grid { cell_at }
-import ../rules/ropes { Percent, Ropes }
+import ../rules/numbers { Percent }
+import ../rules/ropes { Ropes }
 import ../rules/shelter { Landing, with_water_in }
 import ../rules/tone { tone_for }
 import ../rules/weather { Drop }

@@ -1,8 +1,8 @@
 // Paints the water that stands on the ground.
 import browser
 import math { tau }
+import ../rules/numbers { scatter }
 import ./pen { Pen, fill_shape, glow, stroke_line }
-import ./rain { scatter }
 import ./stage { Point, Stage }
 
 // With this many milliliters, the pool has half of the area that it can ever cover.

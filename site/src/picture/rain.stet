@@ -2,17 +2,12 @@
 import browser
 import ../rules/cloth { Cloth }
 import ../rules/grid { place_of }
-import ../rules/numbers { mix }
+import ../rules/numbers { mix, scatter }
 import ../rules/shelter { Impact, Shelter }
 import ./pen { Pen, fill_oval, trace_oval, trace_points }
 import ./stage { Point, Stage, scale_at }
 import ./street
 import ./traces { Traces }
-
-// A number from 0 to 1 that looks random, and is always the same for one seed.
-pub fn scatter(seed: F64) -> F64 {
-  ((seed.floor_mod(997.0) * 12.9898).sin() * 43758.5453).floor_mod(1.0)
-}
 
 // This rain misses the awning. It's scenery, and isn't in the ledger.
 pub fn paint_street_rain(pen: Pen, stage: Stage, shelter: Shelter) {

@@ -2,12 +2,11 @@
 import browser
 import ../rules/buckets { Bucket }
 import ../rules/grid { Cell, place_of }
-import ../rules/numbers { mix }
+import ../rules/numbers { mix, scatter }
 import ../rules/shelter { Shelter, falling_ticks }
 import ../rules/water { Drip }
 import ./pails { pail_of }
 import ./pen { Pen, fill_oval, stroke_line, trace_oval }
-import ./rain { scatter }
 import ./stage { Point, Stage }
 import ./traces { Traces }
 

@@ -2,8 +2,8 @@
 // the broom push it away from that. Lengths are in meters, and speeds in meters a tick.
 import ./broom { Broom }
 import ./grid { Cell, cell_at, cell_count, cell_size, column_of, columns, place_of, row_of, rows }
-import ./numbers { mix }
-import ./ropes { Corner, Percent, Ropes }
+import ./numbers { Percent, mix }
+import ./ropes { Corner, Ropes }
 import ./water { Milliliters }
 import ./wear { bagginess }
 

@@ -1,5 +1,5 @@
 // The time until the rain ends, and how it dies away.
-import ./ropes { Percent }
+import ./numbers { Percent }
 
 pub table Length | label: Str   | time: Duration? {
   endless        | "Never"      | none

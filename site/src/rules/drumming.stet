@@ -1,6 +1,6 @@
 // Counts how the latest drops sounded.
-import ./flow { ticks_per_second }
 import ./shelter { Impact }
+import ./ticks { ticks_per_second }
 import ./tone { Timbre }
 
 pub const remembered_seconds = 3

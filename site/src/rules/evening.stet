@@ -2,7 +2,7 @@
 // skips.
 import ./buckets { Bucket }
 import ./countdown { Countdown }
-import ./ropes { Percent }
+import ./numbers { Percent }
 import ./showers { Showers }
 import ./tipper { Tipper }
 import ./water { Water }

@@ -2,9 +2,8 @@
 // much should cross each border between cells, so no mistake here can make or lose any.
 import ./cloth { meters_per_milliliter }
 import ./grid { Cell, cell_count, cell_size }
+import ./ticks { ticks_per_second }
 import ./water { Milliliters, Water }
-
-pub const ticks_per_second = 60
 
 // What a drop of one meter between two cells adds to a speed in one tick, in cells a tick.
 const gravity = 9.8 / (F64(ticks_per_second) * cell_size).powi(2)

@@ -1,6 +1,6 @@
 // The four ropes. Hauling on one lifts its corner and tightens the cloth near it.
 import ./grid { Place }
-import ./numbers { mix }
+import ./numbers { Percent, mix }
 
 pub table Corner | label: Str    | place: Place {
   back_left      | "Back left"   | Place { across: 0.0, out: 0.0 }
@@ -8,8 +8,6 @@ pub table Corner | label: Str    | place: Place {
   front_right    | "Front right" | Place { across: 1.0, out: 1.0 }
   back_right     | "Back right"  | Place { across: 1.0, out: 0.0 }
 }
-
-pub type Percent = Int where 0 <= it <= 100
 
 pub const first_tightness = 55
 

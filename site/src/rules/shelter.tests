@@ -1,6 +1,7 @@
 import ./grid { cell_at }
+import ./numbers { Percent }
 import ./pouring { pour }
-import ./ropes { Corner, Percent }
+import ./ropes { Corner }
 import ./tone { Timbre }
 
 fn Shelter.run(edit self, seconds: Int) -> Happenings {

@@ -1,6 +1,6 @@
 // The Rain slider's setting, and the strength that wanders below it while showers are passing.
 import random { Rng }
-import ./ropes { Percent }
+import ./numbers { Percent }
 
 // The time from a heavy spell to a lull, or back. That's 75 points at most, so 0.8 s or more each.
 type CrossingSeconds = Int where 60 <= it <= 120

@@ -1,5 +1,5 @@
 // Chooses the sound of a raindrop, from the tension and the depth of water where it lands.
-import ./ropes { Percent }
+import ./numbers { Percent }
 import ./water { Milliliters }
 
 pub table Timbre | label: Str | surface: Str {

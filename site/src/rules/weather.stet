@@ -1,8 +1,8 @@
 // Decides when and where the drops fall, and how the wind blows.
 import random { Rng }
-import ./flow { ticks_per_second }
 import ./grid { Cell, cell_count, columns }
-import ./ropes { Percent }
+import ./numbers { Percent }
+import ./ticks { ticks_per_second }
 
 pub data Weather { rain: Percent = 40, wind: Percent = 25 }
 
