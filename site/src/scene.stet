@@ -98,7 +98,7 @@ pub view Scene() {
       for bucket in Bucket.all { <BucketControl bucket={bucket} stage={@stage}/> }
     </div>
     <div class="notice" role="status">
-      if state.is_ground_blamed { <p>"Too little water on the ground"</p> }
+      if state.is_shortage_notice_showing { <p>"Too little water on the ground"</p> }
     </div>
   </div>
 }

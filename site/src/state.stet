@@ -1,20 +1,20 @@
 // The page's state, and all that can be done to it.
 import browser
-import ./audio/score { Score, chime, hiss_of, slosh, thump }
+import ./audio/score { Score, chime, delayed, hiss_of, slosh, thump }
 import ./audio/voice { Sound }
+import ./picture/traces { Traces }
+import ./rules/buckets { Bucket, Direction, Spot }
 import ./rules/countdown { Countdown, Length }
 import ./rules/drumming { Drumming }
 import ./rules/evening { Evening }
+import ./rules/grid { Place }
 import ./rules/numbers { Percent }
-import ./rules/ticks { ticks_per_second }
+import ./rules/ropes { Corner }
+import ./rules/shelter { Shelter }
+import ./rules/ticks { Ticker }
 import ./rules/tone { Timbre }
 import ./rules/water { Tally }
 import ./speaker
-import ./picture/traces { Traces }
-import ./rules/buckets { Bucket, Direction, Spot }
-import ./rules/grid { Place }
-import ./rules/ropes { Corner }
-import ./rules/shelter { Shelter }
 import ./wall_clock { WallClock }
 
 pub var shelter = Shelter.after_rain(Random.below(1_000_000))
@@ -22,6 +22,7 @@ pub var evening = Evening(@shelter.weather.rain, WallClock.now(), Random.below(1
 pub var traces = Traces()
 pub var has_poked = false
 
+var ticker = Ticker()
 var composer = Score()
 var recent_drops = Drumming()
 
@@ -36,52 +37,43 @@ fn current_figures() -> Figures {
   Figures { tally: @shelter.water.tally(), drops: Timbre.all.map(it => @recent_drops.count(it)) }
 }
 
-// When the last advance was, on the frames' clock, and the part of a tick that it left over.
-var advanced_to_ms: F64? = none
-var spare_ticks = 0.0
-
-// A longer gap than this is skipped, so that the page never has to race to catch up.
-const longest_gap_ms = 250.0
-
-// Frames and a hidden tab's timer both call this, and no time is counted twice.
+// Each frame calls this, and so does a hidden tab's timer.
 pub fn advance_to(now_ms: F64) {
   advance_evening()
-  from_ms = @advanced_to_ms else now_ms
-  @advanced_to_ms = max(from_ms, now_ms)
-  @spare_ticks += (now_ms - from_ms).clamp(0.0, longest_gap_ms) * F64(ticks_per_second) / 1000.0
-  ticks = @spare_ticks.round().to_int_clamped(0, ticks_per_second)
-  @spare_ticks -= F64(ticks)
+  ticks = @ticker.advance_to(now_ms)
+
+  // A slow frame has several ticks, whose sounds are spaced out as they would have been.
   var sounds = List<Sound>()
-  for tick in 0..ticks {
-    happenings = @shelter.tick()
-
-    // A slow frame has several ticks, whose sounds are spaced out as they would have been.
-    lateness = F64(tick) / F64(ticks_per_second)
-    for sound in @composer.sounds_of(happenings, @shelter) {
-      sounds.push(Sound { ..sound, delay_seconds: sound.delay_seconds + lateness })
-    }
-
-    @recent_drops.tick(happenings.impacts)
-    @traces.tick(@shelter, happenings)
-    if @shelter.ticks % ticks_between_figures == 0 { @figures = current_figures() }
-  }
+  for tick in 0..ticks { sounds.append(delayed(run_tick(), tick)) }
 
   if ticks > 0 { play(sounds) }
+}
+
+// Returns what there was to hear.
+fn run_tick() -> List<Sound> {
+  happenings = @shelter.tick()
+  @recent_drops.tick(happenings.impacts)
+  @traces.tick(@shelter, happenings)
+  if @shelter.ticks % ticks_between_figures == 0 { @figures = current_figures() }
+  @composer.sounds_of(happenings, @shelter)
 }
 
 // This comes before any ticks, and before a control changes, so that neither is taken to have
 // happened earlier than it did.
 fn advance_evening() {
   due = @evening.advance_to(WallClock.now(), @shelter.water)
-  @shelter.weather.rain = @evening.rain()
+  follow_evening()
   for bucket in due { tip_out(bucket) }
 }
 
 fn change_evening(change: fn(edit Evening)) {
   advance_evening()
   change(edit @evening)
-  @shelter.weather.rain = @evening.rain()
+  follow_evening()
 }
+
+// The evening decides how hard it rains, so this has to come after each change to it.
+fn follow_evening() { @shelter.weather.rain = @evening.rain() }
 
 fn play(take sounds: List<Sound>) {
   speaker.play(sounds, hiss_of(@shelter.weather, @shelter.ticks))
@@ -133,16 +125,21 @@ pub fn nudge_bucket(bucket: Bucket, is_rightward: Bool) {
 pub fn tune(bucket: Bucket, direction: Direction) {
   // The wait for a bucket to tip is brought up to date first, so that it begins or ends just now.
   advance_evening()
-  if @shelter.lacks_water_for(bucket, direction) { blame_ground() } else { blame_ground.stop() }
+  if @shelter.lacks_water_for(bucket, direction) {
+    show_shortage_notice()
+  } else {
+    show_shortage_notice.stop()
+  }
+
   @shelter.tune(bucket, direction)
   play(chime(@shelter, bucket))
   @figures = current_figures()
 }
 
-// Whether the last step failed for want of water, and only a moment ago.
-pub live is_ground_blamed = blame_ground.running
+// The notice says that the ground has too little water for a step. It shows while this action runs.
+pub live is_shortage_notice_showing = show_shortage_notice.running
 
-action blame_ground() {
+action show_shortage_notice() {
   restart if running
 
   await sleep(3s)

@@ -37,6 +37,12 @@ pub fn Score.sounds_of(edit self, happenings: Happenings, shelter: Shelter) -> L
   sounds
 }
 
+pub fn delayed(take sounds: List<Sound>, ticks: Int) -> List<Sound> {
+  for edit sound in sounds { sound.delay_seconds += F64(ticks) / F64(ticks_per_second) }
+
+  sounds
+}
+
 fn pan_of(cell: Cell) -> F64 { mix(0.1, 0.9, place_of(cell).across) }
 
 fn pan_at(shelter: Shelter, bucket: Bucket) -> F64 {

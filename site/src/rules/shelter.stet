@@ -195,7 +195,7 @@ pub fn Shelter.tune(edit self, bucket: Bucket, direction: Direction) {
     @water.held_by(bucket) == before
   }
 
-  // The ground is blamed just when Up leaves a bucket that isn't full as it was.
+  // The ground has too little just when Up leaves a bucket that isn't full as it was.
   claim (old self).lacks_water_for(bucket, direction)
     == (direction == :up and @water.held_by(bucket) == before and before < bucket.capacity)
 

@@ -4,6 +4,8 @@ import ./grid { Cell, cell_count, columns }
 import ./numbers { Percent }
 import ./ticks { ticks_per_second }
 
+// On the page, `rain` is overwritten with `Evening.rain` on every frame, so change the Evening and
+// not this. It may be less than the Rain slider's setting.
 pub data Weather { rain: Percent = 40, wind: Percent = 25 }
 
 // In milliliters. A drop is played lower the fatter it is, so one that's far larger would have no
