@@ -2,6 +2,7 @@
 // behind a port so that a test can see what's played.
 import browser
 import sound
+import ./audio/backlog { Backlog }
 import ./audio/synth { Cue, Synth }
 
 pub port Output {
@@ -19,13 +20,10 @@ pub var status = Status.stopped
 pub var level = 0.0
 
 var context: AudioContext? = none
-var waiting: List<Cue> = []
+var backlog = Backlog()
 
 // The audio thread takes no more cues until its answer to the last ones has been seen to.
 var is_answer_due = false
-
-// If the browser holds the sound up, a longer backlog than this is dropped, and not played at once.
-const longest_backlog = 30
 
 pub data BrowserOutput {}
 
@@ -42,14 +40,11 @@ pub BrowserOutput is Output {
   fn stop(self) {
     output.status = :stopped
     output.level = 0.0
-    output.waiting.clear()
+    output.backlog = Backlog()
     output.is_answer_due = false
   }
 
-  fn play(self, cue: Cue) {
-    if output.waiting.size > longest_backlog { output.waiting.clear() }
-    output.waiting.push(cue)
-  }
+  fn play(self, cue: Cue) { output.backlog.add(cue) }
 }
 
 // Call this after each frame. While keys are being pressed, a browser that's short of time sees to
@@ -78,24 +73,15 @@ fn feed_synth(audio: AudioContext) {
   rate = audio.sample_rate
   var (node, kept) = await sound.keep(audio, () => Synth(rate), Synth.fill, channels: 2) else return
   node.connect(audio.destination)
-
-  // What came while it was starting would all sound at once. The first cue may be a poke's thump.
-  @waiting.truncate(1)
+  @backlog.drop_those_from_startup()
   loop {
-    await until not @waiting.is_empty()
+    await until not @backlog.is_empty()
 
     // On a slow page, an answer from the audio thread takes a whole frame, and each frame brings a
     // cue. So all that's waiting goes at once, or a poke's extra cue would never be caught up.
-    cues = replace(edit @waiting, [])
-
-    // A suspended synthesizer still takes cues, and would save them all for when it's resumed.
+    cues = @backlog.take_playable(is_suspended: audio.state != :running)
     @is_answer_due = true
-    peak = if audio.state == :running {
-      await kept.run((edit it) => play_all(edit it, cues))
-    } else {
-      0.0
-    }
-
+    peak = if cues.is_empty() { 0.0 } else { await kept.run((edit it) => play_all(edit it, cues)) }
     @is_answer_due = false
     @level = max(peak, 0.93 * @level)
   }
