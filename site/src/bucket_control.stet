@@ -1,12 +1,19 @@
-import page { Rect }
-import ./picture/labels { Flag, Placing, placing_of }
-import ./picture/pails { Pail, color_of, nearness_of, pail_at, rim_width, taper }
+import page
+import ./bucket_label { BucketLabel }
+import ./bucket_silhouette { BucketSilhouette }
+import ./picture/labels { placing_of }
+import ./picture/pails { nearness_of, pail_at, pail_of }
 import ./picture/stage { Point, Stage }
 import ./rules/buckets { Bucket, Direction, Spot, last_spot }
 import ./state
 
 // On a stage of this size, every length is a percentage.
 const percentages = Stage { width: 100.0, height: 100.0 }
+
+// A bucket's mouth and foot are ovals, so its near side hangs below their middles. The button is
+// lower than the bucket by this share of its height, which puts the label in the middle of that
+// side.
+const sink = 0.06
 
 // A press that moves further than this many pixels is a drag, and not a click.
 const least_drag = 6.0
@@ -32,8 +39,11 @@ pub view BucketControl(bucket: Bucket, stage: Stage) {
   var was_dragged = false
   var pressing_pointers: List<Int> = []
   var is_space_held = false
-  live pail = pail_at(percentages, bucket, state.shelter.lineup.spot_of(bucket))
-  live painted = pail_at(stage, bucket, state.shelter.lineup.spot_of(bucket))
+
+  // The button is placed by percentages, so that it keeps up with the picture as the window
+  // changes.
+  live pail_in_percent = pail_of(percentages, state.shelter.lineup, bucket)
+  live pail_in_pixels = pail_of(stage, state.shelter.lineup, bucket)
 
   fn report_hold() {
     state.hold_bucket(bucket, @is_space_held or not @pressing_pointers.is_empty())
@@ -52,7 +62,12 @@ pub view BucketControl(bucket: Bucket, stage: Stage) {
   fn grab(event: PointerEvent) {
     if event.button != 0 { return }
     if not is_another_swiping(event) {
-      @grip = Grip { pointer: event.id, grabbed_at: point_of(event), stood_at: @pail.foot.x }
+      @grip = Grip {
+        pointer: event.id,
+        grabbed_at: point_of(event),
+        stood_at: @pail_in_percent.foot.x,
+      }
+
       @was_dragged = false
     }
 
@@ -106,11 +121,12 @@ pub view BucketControl(bucket: Bucket, stage: Stage) {
     aria-describedby="bucket-{bucket.name}"
     aria-keyshortcuts="ArrowLeft ArrowRight ArrowUp ArrowDown"
     data-tip="Swipe up or down, or press ↑ or ↓, to tune it with water from the ground. Drag sideways to move it, or click to tip it out."
-    style.left="{@pail.foot.x - @pail.radius}%"
-    style.top="{@pail.foot.y - 0.94 * @pail.height}%"
-    style.width="{2.0 * @pail.radius}%"
-    style.height="{@pail.height}%"
-    style.--height="{@painted.height}px"
+    style.left="{@pail_in_percent.foot.x - @pail_in_percent.radius}%"
+    style.top="{@pail_in_percent.foot.y - (1.0 - sink) * @pail_in_percent.height}%"
+    style.width="{2.0 * @pail_in_percent.radius}%"
+    style.height="{@pail_in_percent.height}%"
+    style.--height="{@pail_in_pixels.height}px"
+    style.--sink="{100.0 * sink}%"
     on.pointerdown={grab(event)}
     on.pointermove={drag(event)}
     on.pointerup={lift(event)}
@@ -127,59 +143,13 @@ pub view BucketControl(bucket: Bucket, stage: Stage) {
       if is_from_key or not @was_dragged { state.tip_out(bucket) }
     }
   >
-    <Silhouette
-      pail={@painted}
+    <BucketSilhouette
+      pail={@pail_in_pixels}
       tipping={state.traces.tipping(bucket)}
       nearness={nearness_of(state.shelter.lineup, bucket)}
     />
-    <Label bucket={bucket} placing={placing_of(stage, state.shelter.lineup, bucket)}/>
+    <BucketLabel bucket={bucket} placing={placing_of(stage, state.shelter.lineup, bucket)}/>
   </button>
-}
-
-// It's the same element wherever it's placed, so that a finger can drag its bucket by it.
-view Label(bucket: Bucket, placing: Placing) {
-  live held = state.shelter.water.held_by(bucket)
-  live shift = if placing is :on_bucket(pixels) { pixels } else { 0.0 }
-  live flag: Flag? = if placing is :flag(it) { it } else { none }
-
-  <span
-    id="bucket-{bucket.name}"
-    class.flag={@flag is not none}
-    class.flies-right={@flag?.flies_right == true}
-    style.translate="{@shift}px"
-    style.--color="rgb({color_of(bucket)})"
-    style.--rise="{@flag?.rise else 0.0}px"
-    style.--flags-below="{@flag?.flags_below else 0}"
-  >
-    <b>{state.shelter.note_of(bucket).label()}</b>
-    " "
-    <small>
-      if @held == bucket.capacity { "Full" } else { "{@held / 1000}.{@held / 100 % 10} L" }
-    </small>
-  </span>
-}
-
-// Takes the pointer just where a bucket is painted: its mouth and rim, its side and its foot.
-view Silhouette(pail: Pail, tipping: F64, nearness: Int) {
-  live pose = pail.pose(tipping)
-
-  (top, bottom) = (pail.radius, taper * pail.radius)
-
-  <svg aria-hidden="true" style.z-index="{nearness}">
-    <g transform="translate(0 {-@pose.lift}) rotate({@pose.radians.to_degrees()})" stroke-width="0">
-      <ellipse cy={-pail.height} rx={top} ry={top * pail.flatness} stroke-width={rim_width * top}/>
-      <polygon points="{-top},{-pail.height} {top},{-pail.height} {bottom},0 {-bottom},0"/>
-      <ellipse rx={bottom} ry={bottom * pail.flatness}/>
-    </g>
-  </svg>
-}
-
-// Where a bucket's note and its amount are, from the picture's top left corner. They're measured,
-// since their size is up to the browser's fonts.
-pub fn words_on(bucket: Bucket) -> List<Rect> {
-  picture = page.rect("#picture") else return []
-  boxes = ["b", "small"].filter_map(tag => page.rect("#bucket-{bucket.name} {tag}"))
-  boxes.map(box => Rect { ..box, x: box.x - picture.x, y: box.y - picture.y })
 }
 
 // Puts a bucket in the free spot that's nearest to `x`.

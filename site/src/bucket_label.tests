@@ -1,5 +1,4 @@
 import test_tabs { BoundingBox, BrowserTab, becomes_true, css, wait }
-import ./rules/buckets { Bucket }
 import ./rules/water { Tally }
 import ./testing/handling { Offset, button_of, carry, press_key, raise_the_back, stroke }
 import ./testing/opening { after_a_storm, open, stop_the_drips }

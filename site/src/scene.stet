@@ -1,20 +1,21 @@
 // The picture, which is painted afresh on each frame.
 import browser
+import ./broom_control { BroomCaption, BroomControl }
+import ./bucket_control { BucketControl }
+import ./bucket_label { words_on }
+import ./output
 import ./picture/awning { WashSheet }
+import ./picture/pails
 import ./picture/pen { Pen }
-import ./picture/stage { Stage }
 import ./picture/pool
 import ./picture/props
-import ./broom_control { BroomCaption, BroomControl }
 import ./picture/rain
+import ./picture/spills
+import ./picture/stage { Stage }
 import ./picture/street
 import ./rope_control { RopeControl }
-import ./rules/ropes { Corner }
-import ./bucket_control { BucketControl, words_on }
-import ./picture/pails
 import ./rules/buckets { Bucket }
-import ./picture/spills
-import ./output
+import ./rules/ropes { Corner }
 import ./state
 
 // Sizes a canvas to the stage, which also wipes it, and gives a pen that draws in CSS pixels.

@@ -2,7 +2,7 @@
 // flag, on a pole that stands on the bucket's rim.
 import ../rules/buckets { Bucket, Lineup, last_spot }
 import ../rules/numbers { mix }
-import ./pails { Pail, nearness_of, pail_at, rim_width, taper }
+import ./pails { nearness_of, pail_of, rim_width, taper }
 import ./stage { Stage }
 
 // `shift` is how many pixels the label is to the right of the bucket's middle.
@@ -13,7 +13,7 @@ pub type Placing = on_bucket(shift: F64) | flag(Flag)
 pub data Flag { flies_right: Bool, rise: F64, flags_below: Int }
 
 pub fn placing_of(stage: Stage, lineup: Lineup, bucket: Bucket) -> Placing {
-  pail = pail_in(stage, lineup, bucket)
+  pail = pail_of(stage, lineup, bucket)
   if middle_of_room(stage, lineup, bucket) is some(x) { return :on_bucket(x - pail.foot.x) }
 
   // A flag flies over those that are further in, so none crosses another's pole.
@@ -25,7 +25,7 @@ pub fn placing_of(stage: Stage, lineup: Lineup, bucket: Bucket) -> Placing {
   })
 
   var top = pail.top()
-  for other in Bucket.all { top = min(top, pail_in(stage, lineup, other).top()) }
+  for other in Bucket.all { top = min(top, pail_of(stage, lineup, other).top()) }
 
   :flag(Flag {
     flies_right: spot < last_spot / 2,
@@ -36,11 +36,11 @@ pub fn placing_of(stage: Stage, lineup: Lineup, bucket: Bucket) -> Placing {
 
 // The middle of what shows of a bucket, or none if nearer ones leave too little for its label.
 fn middle_of_room(stage: Stage, lineup: Lineup, bucket: Bucket) -> F64? {
-  pail = pail_in(stage, lineup, bucket)
+  pail = pail_of(stage, lineup, bucket)
   halfway_up = pail.sides(mix(taper, 1.0, 0.5))
   var (left, right) = halfway_up
   for other in Bucket.all.filter(it => nearness_of(lineup, it) > nearness_of(lineup, bucket)) {
-    (its_left, its_right) = pail_in(stage, lineup, other).sides(1.0 + rim_width / 2.0)
+    (its_left, its_right) = pail_of(stage, lineup, other).sides(1.0 + rim_width / 2.0)
     if lineup.spot_of(other) < lineup.spot_of(bucket) {
       left = max(left, its_right)
     } else {
@@ -55,8 +55,4 @@ fn middle_of_room(stage: Stage, lineup: Lineup, bucket: Bucket) -> F64? {
   } else {
     none
   }
-}
-
-fn pail_in(stage: Stage, lineup: Lineup, bucket: Bucket) -> Pail {
-  pail_at(stage, bucket, lineup.spot_of(bucket))
 }

@@ -13,7 +13,7 @@ test "a flag is never at another's height, or across its pole" (moves: List<Move
     var poles = List<(F64, Int)>()
     for bucket in Bucket.all {
       :flag(flag) = placing_of(stage, lineup, bucket) else continue
-      (left, right) = pail_in(stage, lineup, bucket).sides(1.0)
+      (left, right) = pail_of(stage, lineup, bucket).sides(1.0)
       x = if flag.flies_right { right } else { left }
       expect (x < width / 3.0 and flag.flies_right)
         or (x > width * 2.0 / 3.0 and not flag.flies_right)

@@ -10,6 +10,9 @@ import ./pen { Pen, fill_oval, glow, stroke_line }
 import ./stage { Point, Stage, scale_at }
 import ./traces { Traces }
 
+// A Bucket is one of the four things that hold water, and knows nothing of the picture. A Pail is
+// the shape that one has on a Stage, where it stands now.
+//
 // `radius` is the mouth's, which is as wide as the stretch of hem that the bucket catches from.
 // `flatness` is how deep its mouth and its foot look, as a share of their width.
 pub data Pail { foot: Point, radius: F64, height: F64, flatness: F64 }
@@ -33,6 +36,7 @@ table wet_color_of(bucket: Bucket) -> Str {
 pub const taper = 0.74
 pub const rim_width = 0.07
 
+// The shape that a bucket would have at this spot.
 pub fn pail_at(stage: Stage, bucket: Bucket, spot: Spot) -> Pail {
   place = place_of(cell_above(spot))
   foot = stage.on_ground(place)
@@ -45,8 +49,8 @@ pub fn pail_at(stage: Stage, bucket: Bucket, spot: Spot) -> Pail {
   Pail { foot, radius, height, flatness }
 }
 
-pub fn pail_of(stage: Stage, shelter: Shelter, bucket: Bucket) -> Pail {
-  pail_at(stage, bucket, shelter.lineup.spot_of(bucket))
+pub fn pail_of(stage: Stage, lineup: Lineup, bucket: Bucket) -> Pail {
+  pail_at(stage, bucket, lineup.spot_of(bucket))
 }
 
 // A bucket hides any that's less near than it.
@@ -89,7 +93,7 @@ pub fn paint(
 ) {
   far_to_near = Bucket.all.sorted_by(it => nearness_of(shelter.lineup, it))
   for i, bucket in far_to_near {
-    pail = pail_of(stage, shelter, bucket)
+    pail = pail_of(stage, shelter.lineup, bucket)
     tipping = traces.tipping(bucket)
     if part == :inside { paint_ground(pen, pail, tipping) }
     pen.save()
@@ -97,7 +101,7 @@ pub fn paint(
       // Clipping is slow, and two that stand side by side overlap only in a tip.
       is_beside = nearness_of(shelter.lineup, other) == nearness_of(shelter.lineup, bucket)
       if is_beside and tipping == 0.0 and traces.tipping(other) == 0.0 { continue }
-      keep_out_of_mouth(pen, stage, pail_of(stage, shelter, other), traces.tipping(other))
+      keep_out_of_mouth(pen, stage, pail_of(stage, shelter.lineup, other), traces.tipping(other))
     }
 
     move_to_foot(pen, pail, tipping)

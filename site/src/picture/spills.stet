@@ -51,7 +51,7 @@ pub fn paint_splashes(pen: Pen, stage: Stage, shelter: Shelter, traces: Traces) 
 fn landing_point(stage: Stage, shelter: Shelter, cell: Cell, catcher: Bucket?) -> Point {
   below = stage.on_ground(place_of(cell))
   bucket = catcher else return below
-  pail = pail_of(stage, shelter, bucket)
+  pail = pail_of(stage, shelter.lineup, bucket)
   Point { x: mix(pail.foot.x, below.x, 0.75), y: pail.foot.y - pail.height }
 }
 

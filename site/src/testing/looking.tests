@@ -10,7 +10,7 @@ pub fn middle_of(tab: BrowserTab, bucket: Bucket) -> F64 {
 }
 
 // How many pixels down the window the middle of a bucket's mouth is, given its button's box. The
-// button sits lower than the bucket. This is the tests' own figure for that, and not the page's.
+// 0.06 is bucket_control.stet's `sink`, written out so that a change there is noticed.
 pub fn mouth_level(button: BoundingBox) -> F64 { button.y - 0.06 * button.height }
 
 // Which of the red and the green bucket is painted at a point, if they're empty.
