@@ -18,7 +18,8 @@ pub fn Limiter.new(rate: F64) -> Limiter { Limiter { release: decay(0.6, rate) }
 pub fn Limiter.gain(edit self, left: F64, right: F64) -> F64 {
   claim 0.0 < result <= 1.0
 
-  // Neither ear is left loud enough to be clipped.
+  // Neither ear is left loud enough to be clipped. The figures are written out, so that a slip in
+  // `knee` or `highest_peak` fails the proof.
   claim if left.abs() <= 1e6 { (left * result).abs() <= 0.4501 }
   claim if right.abs() <= 1e6 { (right * result).abs() <= 0.4501 }
 
@@ -38,6 +39,7 @@ proof fn stays_at_knee(sample: F64, peak: F64) {
 // The last thing that's done to each sample. It holds even if the rest of the synthesizer goes
 // wrong.
 pub fn made_safe(sample: F64) -> F32 {
+  // The 0.5 is written out, so that a slip in `ceiling` fails the proof.
   claim -0.5 <= result <= 0.5
   claim if sample.abs() <= 0.45 { result == F32(sample) }
 

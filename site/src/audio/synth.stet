@@ -71,7 +71,8 @@ fn Synth.make_room(edit self, frames: Size) {
   spec due = (old @voices).filter(voice => voice.is_due(frames))
   spec later = (old @voices).filter(voice => not voice.is_due(frames))
 
-  // Every sound is played if there's room, and otherwise it's the faintest that are left out.
+  // Every sound is played if there's room, and otherwise it's the faintest that are left out. The
+  // 128 is written out, so that a slip in `most_voices` fails the proof.
   claim if due.size <= 128 {
     identical(@voices, old @voices)
   } else {
@@ -96,7 +97,8 @@ fn keep_loudest(edit voices: List<Voice>) {
 
 // Writes the next block of samples, where left and right alternate.
 pub fn Synth.fill(edit self, edit block: [F32]) {
-  // Whatever has been played, every sample is a number, and is within half of full scale.
+  // Whatever has been played, every sample is a number, and is within half of full scale. The 0.5
+  // is written out, so that a slip in the limiter's `ceiling` fails the proof.
   claim every sample in block { -0.5 <= sample <= 0.5 }
   claim never panics
 

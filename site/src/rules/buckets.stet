@@ -27,7 +27,8 @@ pub fn cell_above(spot: Spot) -> Cell {
   cell_at(spot - (rows - 1), rows - 1)
 }
 
-// No part of the front or the sides is out of a bucket's reach.
+// No part of the front or the sides is out of a bucket's reach. The last row, column and spot are
+// written out, so that this doesn't share the sums that it checks.
 pub proof fn spots_cover_the_hem(column: grid.Column, row: grid.Row) {
   claim cell_above(row) == cell_at(0, row)
   claim cell_above(28 + column) == cell_at(column, 28)
@@ -76,7 +77,8 @@ pub fn Lineup.nudge(edit self, bucket: Bucket, is_rightward: Bool) {
 }
 
 pub fn Lineup.bucket_below(self, cell: Cell) -> Bucket? {
-  // A bucket catches all that falls within three cells of it, so no other takes its drips.
+  // A bucket catches all that falls within three cells of it, so no other takes its drips. The 3
+  // is written out, so that a slip in `reach` fails the proof.
   claim every bucket: Bucket {
     middle = cell_above(@spot_of(bucket))
     is_near =

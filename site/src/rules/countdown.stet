@@ -33,6 +33,8 @@ pub fn Countdown.is_fading(self) -> Bool { @left is some(left) and left <= fadin
 // How much of this strength falls.
 pub fn Countdown.fade(self, strength: Percent) -> Percent {
   // In the last five minutes, it's the strength times the time left over five minutes, rounded up.
+  // Five minutes are written out, also in microseconds, so that a slip in `fading_time` fails the
+  // proof.
   claim if @left is some(left) and left <= 5m {
     (result - 1) * 300_000_000 < strength * left.micros() <= result * 300_000_000
   } else {

@@ -31,11 +31,6 @@ pub fn Evening.rain(self) -> Percent {
 
 // Returns the buckets that tip themselves. `water` has to have been so since the last call.
 pub fn Evening.advance_to(edit self, now: Moment, water: Water) -> List<Bucket> {
-  // No bucket tips unasked, before it's full, or in someone's hand.
-  claim every bucket in result {
-    @tipper.is_on and water.held_by(bucket) == bucket.capacity and not @tipper.is_held(bucket)
-  }
-
   // The countdown loses no time, however long it's been, and at 0:00 everything goes off.
   spec passed = max(now - old @now, 0s)
   claim if old @countdown.left is some(left) and passed >= left {
@@ -46,7 +41,9 @@ pub fn Evening.advance_to(edit self, now: Moment, water: Water) -> List<Bucket> 
       and (@showers.is_on, @tipper.is_on) == (old @showers.is_on, old @tipper.is_on)
   }
 
-  // Until the last five minutes, a bucket tips as soon as it has been full for three seconds.
+  // Until the last five minutes, a bucket tips as soon as it has been full for three seconds, and
+  // never unasked, before it's full, or in someone's hand. The 3s and 5m are written out, so that a
+  // slip in the tipper's `patience` or the countdown's `fading_time` fails the proof.
   claim every bucket: Bucket {
     result.has(bucket)
       == (@tipper.is_on

@@ -73,7 +73,8 @@ spec fn have_own_tones(impacts: [Impact], cloth: Cloth, depths: [Milliliters]) -
   }
 }
 
-// Whether the buckets and the ground have gained just what these drips brought.
+// Whether the buckets and the ground have gained just what these drips brought. It does its own
+// sums, and doesn't call `poured_into`, so that one slip can't change both the code and its claim.
 spec fn have_landed(landings: [Landing], before: Water, after: Water) -> Bool {
   landed = landings.sum(landing => landing.amount)
   after.off_awning() == before.off_awning() + landed and every bucket: Bucket {
@@ -136,7 +137,8 @@ pub fn Shelter.tone_at(self, cell: Cell) -> Tone {
 fn Shelter.shed_drips(edit self) {
   claim @water.fallen == old @water.fallen
 
-  // Water pours off every part of the hem, and never through the cloth.
+  // Water pours off every part of the hem, and never through the cloth. The 9 is written out, so
+  // that a slip in `least_drip` fails the proof.
   claim every cell: Cell {
     depth = old @water.cells[cell]
     @water.cells[cell] == if grid.is_on_hem(cell) and depth >= 9 { 0 } else { depth }
@@ -158,6 +160,7 @@ fn Shelter.land_drips(edit self) -> List<Landing> {
   claim every i, landing in result { landing.cell == (old @water.drips)[i].cell }
 
   // None lands in under half a second, and the oldest that's left has fallen for less than that.
+  // The 30 is written out, so that a slip in `falling_ticks` fails the proof.
   claim every i in 0..result.size { @ticks - (old @water.drips)[i].left_at_tick >= 30 }
   claim @water.drips.is_empty() or @ticks - @water.drips[0].left_at_tick < 30
 

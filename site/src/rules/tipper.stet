@@ -41,6 +41,7 @@ pub fn Tipper.wait(edit self, water: Water, elapsed: Duration) {
 
 // Returns the buckets that are to be tipped out now, and ends their waits.
 pub fn Tipper.take_due(edit self) -> List<Bucket> {
+  // The 3s is written out, so that a slip in `patience` fails the proof.
   claim every bucket: Bucket {
     result.has(bucket) == (old @waited(bucket) >= 3s and not @is_held(bucket))
   }

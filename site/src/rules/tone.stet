@@ -26,6 +26,8 @@ pub data Tone {
 }
 
 pub fn tone_for(tension: Percent, depth: Milliliters) -> Tone {
+  // The 24 and 50 are written out, so that a slip in `puddle_depth` or `taut_tension` fails the
+  // proof.
   claim (result.timbre == :soft) == (depth >= 24)
   claim (result.timbre == :bright) == (depth < 24 and tension >= 50)
 
