@@ -4,23 +4,26 @@ import ./state
 
 pub type Holder = space_key | pointer(Int)
 
-var holds = Set<(Bucket, Holder)>()
+data Hold { bucket: Bucket, holder: Holder }
+
+var holds: List<Hold> = []
 
 pub fn hold(bucket: Bucket, holder: Holder) {
-  _ = @holds.add((bucket, holder))
+  // A key that's held down is reported again and again.
+  if not @holds.has(Hold { bucket, holder }) { @holds.push(Hold { bucket, holder }) }
   report(bucket)
 }
 
 pub fn release(bucket: Bucket, holder: Holder) {
-  _ = @holds.swap_remove((bucket, holder))
+  @holds.retain(it => it != Hold { bucket, holder })
   report(bucket)
 }
 
 pub fn release_all(bucket: Bucket) {
-  @holds.retain(((held, _)) => held != bucket)
+  @holds.retain(it => it.bucket != bucket)
   report(bucket)
 }
 
 fn report(bucket: Bucket) {
-  state.hold_bucket(bucket, @holds.any(((held, _)) => held == bucket))
+  state.hold_bucket(bucket, @holds.any(it => it.bucket == bucket))
 }
