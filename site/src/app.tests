@@ -1,8 +1,9 @@
 import test_tabs { BrowserTab, becomes_true, css, open_tab, wait }
 import ./output { Output }
-import ./testing/hearing { SilentOutput }
-import ./testing/opening { open }
-import ./testing/reading { drop_counts, ledger }
+import ./testing/handling { button_of, raise_the_back, stroke }
+import ./testing/hearing { SilentOutput, notes_during, sloshes }
+import ./testing/opening { open, stop_the_drips }
+import ./testing/reading { drop_counts, label_of, ledger }
 
 with test_tabs, Output = SilentOutput {}
 
@@ -140,6 +141,21 @@ test "the words for the rain and the wind change at their own strengths" {
       expect tab.texts(css(".slider:has([aria-label={slider}]) span")) == [word]
     }
   }
+}
+
+test "the example in README.md plays as it says" {
+  set_time_limit(240s)
+  tab = open()
+  tab.click("Listen")
+  tab.type("Rain", "100")
+  raise_the_back(tab)
+  expect becomes_true(1m, () => ledger(tab).on_ground > 10_000)
+  stop_the_drips(tab)
+  tab.click(button_of(:green))
+  expect label_of(tab, :green) == "A3 0.0 L" and sloshes() == 1
+  pooled = ledger(tab).on_ground
+  expect notes_during(() => stroke(tab, button_of(:green), [(0.0, -40.0)])) == [262]
+  expect label_of(tab, :green) == "C4 1.4 L" and ledger(tab).on_ground == pooled - 1_429
 }
 
 test "random use doesn't break the page" {
